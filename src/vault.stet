@@ -1,0 +1,84 @@
+// One jump: whether it crosses, and where the pole is at each tick of its swing.
+//
+// Everything here is in whole numbers, so that no rounding of a float can tip a close jump.
+
+pub const fresh_legs = 100
+pub const longest_run_up = 40  // After this many paces the vaulter is at top speed.
+pub const highest_climb = 100
+
+// The height of the first grip on the pole, in hands. A hand is the unit of all lengths.
+pub const grip = 24
+
+// Angles are in hundredths of a degree from upright. The pole swings from `-lean` to `lean`.
+pub const lean = 8000
+
+const pole_cost = 3000  // The momentum that it takes to raise the pole with no climb.
+const hand_cost = 97    // What each hand of climbing adds to that.
+
+// How far the pole moves in a tick, which is `creep` when it has all but stopped.
+const creep = 130
+const fastest_swing = 3600
+
+pub type Legs = Int where 0 <= it <= fresh_legs
+pub type RunUp = Int where 0 <= it <= longest_run_up
+pub type Climb = Int where 0 <= it <= highest_climb
+pub type Angle = Int where -lean <= it <= lean
+
+// All that decides how a jump ends.
+pub data Jump { legs: Legs, run_up: RunUp, climb: Climb }
+
+// What the vaulter brings to the pole. Each pace adds less than the one before.
+pub fn Jump.momentum(self) -> Int { @legs * 150 * @run_up / (@run_up + 5) }
+
+// The momentum that it takes to get past upright.
+pub fn Jump.cost(self) -> Int { pole_cost + hand_cost * @climb }
+
+// The momentum that's left at upright. It's negative for a fall.
+pub fn Jump.spare(self) -> Int { @momentum() - @cost() }
+
+pub fn Jump.crosses(self) -> Bool { @spare() >= 0 }
+
+// How far up the pole the vaulter gets.
+pub fn Jump.reach(self) -> Int { grip + @climb }
+
+// How far a crossing carries the vaulter: to the pole's foot, and then its reach beyond.
+pub fn Jump.distance(self) -> Int { grip + @reach() }
+
+// Where the pole is slowest: upright for a crossing, and where it stalls for a fall.
+pub fn Jump.crest(self) -> Angle {
+  if @crosses() { return 0 }
+  -(lean * lean * -@spare() / @cost()).isqrt()
+}
+
+// The highest climb that would cross with these legs and this run-up, if any would.
+pub fn Jump.best_climb(self) -> Climb? {
+  for climb in reverse 0..=highest_climb {
+    if (Jump { ..self, climb }).crosses() { return climb }
+  }
+
+  none
+}
+
+// The pole's angle at each tick, from the near bank to the far one, or to where it stalls.
+pub fn Jump.stamps(self) -> List<Angle> {
+  if @crosses() {
+    sweep(spare: @spare(), crest: 0, end: lean)
+  } else {
+    sweep(spare: 0, crest: @crest(), end: @crest())
+  }
+}
+
+fn sweep(spare: Size, crest: Angle, end: Angle) -> List<Angle> {
+  var stamps = List<Angle>(), angle: Int = -lean
+  while angle <= end {
+    stamps.push(angle)
+    angle += tick(spare, angle - crest)
+  }
+
+  stamps
+}
+
+// How far the pole swings in one tick. It slows toward its crest, and speeds up beyond.
+fn tick(spare: Size, from_crest: Int) -> Int {
+  min(creep + spare + from_crest * from_crest / 100_000, fastest_swing)
+}
