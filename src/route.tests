@@ -1,0 +1,44 @@
+fn complaint(source: Str) -> Text {
+  _ = parse(source) catch e { return "{e.line}: {e.message}" }
+  "accepted"
+}
+
+test "every word is read" {
+  expect parse("run 8 plant climb 30 turn -90 walk -2 flip repeat 3 [ plant ]")
+    == [:run(8), :jump(30), :turn(270), :walk(-2), :flip, :repeat(3), :jump(0), :again]
+}
+
+test "comments, line ends and tight brackets don't matter" {
+  expect parse("\u{feff}repeat 2[plant # één ]\r\n\tclimb 4]") == [:repeat(2), :jump(4), :again]
+  expect parse("# nothing\n").is_empty()
+}
+
+test "numbers are accepted up to their limits, and no further" {
+  expect parse("run 1 run 1000 walk -1000 plant climb 100 turn 725")
+    == [:run(1), :run(1000), :walk(-1000), :jump(100), :turn(5)]
+  source = each(
+    "run 0",
+    "run 1001",
+    "walk -1001",
+    "plant climb 101",
+    "plant climb -1",
+    "repeat 0 []",
+    "turn 1.5",
+    "turn 99999999999999999999",
+  )
+  expect complaint(source).contains("needs a whole number")
+}
+
+test "a mistake names its line and what's wrong" {
+  expect complaint("flip\nrun") == "2: `run` needs a whole number of paces from 1 to 1000"
+  expect complaint("turn left") == "1: `turn` needs a whole number of degrees, not `left`"
+  expect complaint("plant flip\n\nclimb 3")
+    == "3: there's no pole to climb: `climb` goes right after `plant`"
+  expect complaint("repeat 2 flip") == "1: `repeat 2` needs its words in [ ]"
+  expect complaint("repeat 2 [\nrepeat 3 [ ]") == "1: this `repeat` has no closing ]"
+  expect complaint("flip ]") == "1: this ] closes no `repeat`"
+  expect complaint("zwém")
+    == "1: the vaulter doesn't know `zwém`, only run, walk, plant, climb, turn, flip and repeat"
+}
+
+test "any text is read or refused, and never panics" (source: Text) { _ = complaint(source) }
