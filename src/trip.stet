@@ -1,0 +1,77 @@
+// Sends the vaulter along a route, and records each jump.
+import ./plane { Point }
+import ./route { Degrees, Step }
+import ./vault { Jump, Legs }
+
+pub const tiring = 2  // The strength that's lost each time that a repeat goes round again.
+const pace = 3.0      // in hands
+
+// A jump, and where it was made. Its fan opens to the vaulter's left, unless it's flipped.
+pub data Planting { jump: Jump, foot: Point, heading: Degrees, is_flipped: Bool }
+
+pub type Ending = finished | fell | worn_out
+
+pub type Trip { pub readonly plantings: List<Planting>, pub readonly ending: Ending }
+
+type Vaulter {
+  legs: Legs,
+  run_up: vault.RunUp = 0,
+  position: Point = plane.origin,
+  heading: Degrees = 0,
+  is_flipped: Bool = false,
+}
+
+fn Vaulter.advance(edit self, hands: F64) { @position = @position.toward(F64(@heading), hands) }
+
+fn Vaulter.run(edit self, paces: route.Paces) {
+  @advance(F64(paces) * pace)
+  @run_up = min(@run_up + paces, vault.longest_run_up)
+}
+
+fn Vaulter.walk(edit self, paces: route.SignedPaces) {
+  @advance(F64(paces) * pace)
+  @run_up = 0
+}
+
+fn Vaulter.jump(edit self, climb: vault.Climb) -> Planting {
+  jump = Jump { legs: @legs, run_up: @run_up, climb }
+  foot = @position.toward(F64(@heading), F64(vault.grip))
+  @advance(F64(jump.distance()))
+  @run_up = 0
+  Planting { jump, foot, heading: @heading, is_flipped: @is_flipped }
+}
+
+// A repeat that's under way.
+data Loop { body: Size, rounds_left: route.Rounds }
+
+pub fn follow(steps: [Step], legs: Legs) -> Trip {
+  var vaulter = Vaulter { legs }, plantings = List<Planting>(), loops = List<Loop>(), at: Size = 0
+  while at < steps.size {
+    step = steps[at]
+    at += 1
+    match step {
+      :run(paces) => vaulter.run(paces)
+      :walk(paces) => vaulter.walk(paces)
+      :turn(degrees) => vaulter.heading = (vaulter.heading + degrees) % 360
+      :flip => vaulter.is_flipped = not vaulter.is_flipped
+      :jump(climb) => {
+        planting = vaulter.jump(climb)
+        plantings.push(planting)
+        if not planting.jump.crosses() { return Trip { plantings, ending: :fell } }
+      }
+      :repeat(rounds) => loops.push(Loop { body: at, rounds_left: rounds })
+      :again => {
+        current = loops.pop() else panic("the parser pairs each `again` with a `repeat`")
+        if current.rounds_left == 1 { continue }
+
+        // This is what ends a huge repeat that has no jump in it.
+        if vaulter.legs <= tiring { return Trip { plantings, ending: :worn_out } }
+        vaulter.legs -= tiring
+        loops.push(Loop { ..current, rounds_left: current.rounds_left - 1 })
+        at = current.body
+      }
+    }
+  }
+
+  Trip { plantings, ending: :finished }
+}

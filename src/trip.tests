@@ -1,0 +1,60 @@
+fn trip_of(source: Str) -> Trip { follow(route.parse(source), 100) }
+
+fn legs_of(source: Str) -> List<Int> {
+  trip_of(source).plantings.map(each_one => Int(each_one.jump.legs))
+}
+
+fn is_near(point: Point, x: F64, y: F64) -> Bool { point.distance_to(Point { x, y }) < 0.001 }
+
+test "only a plant leaves anything to print" {
+  trip = trip_of("run 9 turn 30 walk 4 flip repeat 3 [ run 2 ]")
+  expect trip.plantings.is_empty() and trip.ending == :finished
+}
+
+test "a higher climb carries the vaulter farther" {
+  low = trip_of("run 10 plant run 10 plant").plantings
+  high = trip_of("run 10 plant climb 50 run 10 plant").plantings
+  expect is_near(low[0].foot, 54.0, 0.0) and is_near(high[0].foot, 54.0, 0.0)
+  expect is_near(low[1].foot, 132.0, 0.0) and is_near(high[1].foot, 182.0, 0.0)
+}
+
+test "a turn is to the right, and a flip changes only the fan's side" {
+  planting = trip_of("walk -5 turn 90 flip run 10 plant").plantings[0]
+  expect is_near(planting.foot, -15.0, 54.0)
+  expect planting.heading == 90 and planting.is_flipped
+}
+
+test "runs add up to a top speed, and a walk or a jump uses up the run" {
+  trip = trip_of("run 4 turn 9 run 5 plant run 30 run 30 plant run 9 walk 1 run 3 plant plant")
+  expect trip.plantings.map(planting => Int(planting.jump.run_up)) == [9, 40, 3, 0]
+}
+
+test "legs tire each time that any repeat goes round again" {
+  expect legs_of("run 9 plant run 9 plant") == [100, 100]
+  expect legs_of("repeat 3 [ run 9 plant ] run 9 plant") == [100, 98, 96, 96]
+  expect legs_of("repeat 2 [ repeat 2 [ run 9 plant ] ]") == [100, 98, 96, 94]
+}
+
+test "a row thickens until the vaulter falls, which ends the route" {
+  trip = trip_of("repeat 99 [ run 10 plant climb 60 ] run 40 plant")
+  expect trip.ending == :fell
+  expect trip.plantings.map(planting => planting.jump.spare())
+    == [1180, 980, 780, 580, 380, 180, -20]
+}
+
+test "a huge repeat with no jump wears the legs out" {
+  expect trip_of("repeat 50 [ turn 1 ]").ending == :finished
+  expect trip_of("repeat 51 [ turn 1 ]").ending == :worn_out
+  expect trip_of("repeat 999999999999 [ ".repeat(5000) + "] ".repeat(5000)).ending == :worn_out
+}
+
+test "the same jump with the same strength ends the same way anywhere" (
+  jump: Jump,
+  degrees: Degrees,
+) {
+  if jump.run_up == 0 { return }
+  steps: List<Step> = [:walk(-7), :turn(degrees), :flip, :run(jump.run_up), :jump(jump.climb)]
+  trip = follow(steps, jump.legs)
+  expect trip.plantings.map(planting => planting.jump) == [jump]
+  expect trip.ending == follow(steps[3..], jump.legs).ending
+}
