@@ -82,3 +82,20 @@ fn sweep(spare: Size, crest: Angle, end: Angle) -> List<Angle> {
 fn tick(spare: Size, from_crest: Int) -> Int {
   min(creep + spare + from_crest * from_crest / 100_000, fastest_swing)
 }
+
+// How close a crossing came to failing, from the safest to the closest.
+pub table Closeness | phrase: Str {
+  easy              | "with ease"
+  brisk             | "briskly"
+  close             | "with care"
+  narrow            | "narrowly"
+  whisker           | "by a whisker"
+}
+
+pub table closeness(spare: Int) -> Closeness {
+  1300..     => :easy
+  800..=1299 => :brisk
+  400..=799  => :close
+  50..=399   => :narrow
+  else       => :whisker
+}

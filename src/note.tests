@@ -1,0 +1,29 @@
+import ./route
+
+fn trip_of(source: Str) -> Trip { trip.follow(route.parse(source), 100) }
+
+test "a fall's note says how near it came" {
+  expect summary(trip_of("repeat 9 [ run 10 plant climb 60 ]"))
+    == "Mud! Jump 7 stalled 3.8° short of upright, with 8800 of the 8820 momentum it needed. Climb 59 would have crossed."
+  expect summary(trip_of("plant"))
+    == "Mud! Jump 1 stalled 80.0° short of upright, with 0 of the 3000 momentum it needed. Even with no climb, it needed more speed."
+}
+
+test "a dry trip's note names its closest jump" {
+  expect summary(trip_of("run 10 plant run 10 plant climb 72 run 10 plant"))
+    == "Dry after 3 jumps. Jump 2 crossed by a whisker, with 16 momentum to spare."
+  expect summary(trip_of("run 10 plant repeat 99 []"))
+    == "Dry after 1 jump. Jump 1 crossed with ease, with 7000 momentum to spare. Then the legs gave out."
+  expect summary(trip_of("run 3")) == "No jumps, so no marks."
+}
+
+test "each jump has a line" {
+  expect jump_lines(trip_of("run 10 plant plant climb 1")) == [
+    "jump 1: legs 100, run 10, climb 0, 5 spokes: crossed with ease, with 7000 momentum to spare",
+    "jump 2: legs 100, run 0, climb 1, 1 spoke: stalled 80.0° short of upright, with 0 of the 3097 momentum it needed",
+  ]
+}
+
+test "no fall is said to have reached upright" (jump: Jump) {
+  expect not outcome(jump).contains("stalled 0.0°")
+}
