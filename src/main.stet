@@ -1,22 +1,24 @@
-// The command: reads a route, and says how the vaulter got on.
+// The command: reads a route, prints its cloth, and says how the vaulter got on.
 import cli
 import io
 import system
+import ./cloth
 import ./note
 import ./route
 import ./trip
 import ./vault
 
-// Sends a canal vaulter along the route in FILE, or on standard input.
+// Sends a canal vaulter along the route in FILE, or on standard input, and prints the cloth as SVG.
 data Options {
   file: cli.FileOrDash?,
+  out: cli.FileOrDash?,                 // save the SVG here, and don't print it
   legs: vault.Legs = vault.fresh_legs,  // the strength to start with, up to 100
   jumps: Bool,                          // list how each jump went
 }
 
-Options is cli.Cli { file as "FILE", legs as "--legs N" }
+Options is cli.Cli { file as "FILE", out as "-o --out SVG", legs as "--legs N" }
 
-type Failure = bad_route(route.Mistake) | unreadable(Text)
+type Failure = bad_route(route.Mistake) | unreadable(Text) | would_overwrite | unwritable(Text)
 
 fn read_route(file: Path?) -> List<route.Step> {
   bytes = io.reader_or_stdin(file).read_all() catch e { fail Failure.unreadable("{e}") }
@@ -24,9 +26,20 @@ fn read_route(file: Path?) -> List<route.Step> {
   route.parse(source) catch mistake { fail Failure.bad_route(mistake) }
 }
 
+fn path_of(file: cli.FileOrDash?) -> Path? { (try file).path() }
+
+fn refuse_to_overwrite(file: Path, out: Path) {
+  is_same = io.is_same_file(file, out) catch e { fail Failure.unwritable("{e}") }
+  if is_same { fail Failure.would_overwrite }
+}
+
 fn run(options: Options) {
-  file = if options.file is some(named) { named.path() } else { none }
+  file = path_of(options.file)
+  out = path_of(options.out)
   made = trip.follow(read_route(file), options.legs)
+  if file is some(source) and out is some(target) { refuse_to_overwrite(source, target) }
+  svg = cloth.print(made)
+  io.save_or_print(out, add => add(svg)) catch e { fail Failure.unwritable("{e}") }
   if options.jumps {
     for line in note.jump_lines(made) { io.print_error(line) }
   }
@@ -44,6 +57,8 @@ fn main() -> u8 {
     return match failure {
       :bad_route(mistake) => report_error(1, "line {mistake.line}: {mistake.message}")
       :unreadable(message) => report_error(2, message)
+      :would_overwrite => report_error(2, "the cloth would overwrite its own route")
+      :unwritable(message) => report_error(3, "the cloth wasn't written: {message}")
     }
   }
 

@@ -1,5 +1,5 @@
 // These tests run the real main on a simulated machine.
-import server/scenarios { CommandResult, run_command, write_file }
+import server/scenarios { CommandResult, read_file, run_command, write_file }
 
 const whisker = "Dry after 1 jump. Jump 1 crossed by a whisker, with 16 momentum to spare.\n"
 
@@ -9,16 +9,29 @@ fn with_tool(scene: fn()) {
 
 test "a route comes from a file or from standard input" with scenarios {
   with_tool(() => {
-    expect run_command("in") == CommandResult { stderr: whisker }
+    printed = run_command("in")
+    expect printed.exit_code == 0 and printed.stderr == whisker
+    expect printed.stdout.starts_with("<svg ")
     expect run_command("", input: "run 10 plant climb 72") == run_command("in")
     expect run_command("-", input: "run 10 plant climb 72") == run_command("in")
+  })
+}
+
+test "the cloth can be saved, but not over its route" with scenarios {
+  with_tool(() => {
+    expect run_command("in -o cloth.svg") == CommandResult { stderr: whisker }
+    expect read_file("cloth.svg") == run_command("in").stdout
+    expect run_command("in -o ./in")
+      == CommandResult { exit_code: 2, stderr: "canal: the cloth would overwrite its own route\n" }
+    expect read_file("in") == "run 10 plant climb 72\n"
+    expect run_command("in -o nowhere/cloth.svg").exit_code == 3
   })
 }
 
 test "weaker legs turn a whisker into a fall, which isn't an error" with scenarios {
   with_tool(() => {
     fall = run_command("in --legs 99 --jumps")
-    expect fall.exit_code == 0
+    expect fall.exit_code == 0 and fall.stdout.contains(">Mud! Jump 1 stalled 7.3°")
     expect fall.stderr.starts_with("jump 1: legs 99, run 10, climb 72, ")
     expect fall.stderr.contains("\nMud! Jump 1 stalled 7.3° short of upright")
   })

@@ -1,0 +1,47 @@
+// Prints a trip as a length of cloth, in SVG.
+import markup
+import ./fan
+import ./ink { Ink, Layer, number, pair }
+import ./note
+import ./plane { Point }
+import ./trip { Trip }
+
+const width = 1800.0
+const height = 1200.0  // of the printed part, above the selvedge
+const selvedge_height = 56.0
+
+fn pattern(layers: [Layer]) -> Html {
+  box = plane.bounds(ink.extremes(layers)) else return ""
+  scale = 0.9 * min(width / box.width(), height / box.height())
+  center = box.center()
+  corner = Point { x: width / 2.0 - center.x * scale, y: height / 2.0 - center.y * scale }
+  paths = layers.map(layer => layer.svg())
+  "<g transform='translate({pair(corner)}) scale({scale})'>\n{paths}</g>"
+}
+
+// The undyed edge, where a mill prints its name.
+fn selvedge(words: Str) -> Html {
+  baseline = number(height + 36.0)
+  """
+    <rect y="{number(height)}" width="{number(width)}" height="{number(selvedge_height)}" fill="{Ink.wax.color}"/>
+    <g font-family="Georgia, 'DejaVu Serif', serif" font-size="19" font-weight="bold">
+    <text x="24" y="{baseline}" fill="{Ink.indigo.color}">{words}</text>
+    <text x="{number(width - 24.0)}" y="{baseline}" text-anchor="end" fill="{Ink.pink.color}">REAL CANAL WAX</text>
+    </g>
+    """
+}
+
+pub fn print(made: Trip) -> Text {
+  layers = made.plantings.flat_map(planting => fan.draw(planting))
+  words = note.summary(made)
+  svg: Html = """
+    <svg xmlns="http://www.w3.org/2000/svg" viewBox="0 0 {width} {height + selvedge_height}">
+    <title>{words}</title>
+    <rect width="{number(width)}" height="{number(height)}" fill="{Ink.indigo.color}"/>
+    {pattern(layers)}
+    {selvedge(words)}
+    </svg>
+
+    """
+  svg.xml()
+}
