@@ -1,5 +1,5 @@
 // The mark of one jump: the pole, seen from the side and stamped at each tick of its swing.
-import ./ink { Layer, Shape }
+import ./ink { Ink, Layer, Shape }
 import ./plane { Point }
 import ./trip { Planting }
 import ./vault
@@ -20,13 +20,187 @@ fn place(planting: Planting, angle: F64, height: F64) -> Point {
   planting.foot.toward(F64(planting.heading) + from_ahead, height * length(planting, angle))
 }
 
-// A stamp of the pole, which tapers toward its foot. `width` is in hands.
-fn spoke(planting: Planting, angle: F64, width: F64) -> Shape {
-  half = (width / 2.0 / length(planting, angle)).to_degrees()
-  :polygon([planting.foot, place(planting, angle - half, 1.0), place(planting, angle + half, 1.0)])
+// One stamp of the pole, with the angle that it has to itself.
+data Rib { angle: F64, room: F64 }
+
+fn ribs_at(angles: [F64]) -> List<Rib> {
+  List.filled_by(angles.size, at => {
+    before = max(at - 1, 0)
+    after = min(at + 1, angles.size - 1)
+
+    // A pole that never left the bank has one stamp, with no neighbors to measure by.
+    room = if before == after {
+      10.0
+    } else {
+      (angles[after] - angles[before]) / F64(after - before)
+    }
+
+    Rib { angle: angles[at], room }
+  })
+}
+
+// Picks stamps that are at least `gap` apart, to carry ornaments too wide for every stamp.
+fn spaced(ribs: [Rib], gap: F64) -> List<Rib> {
+  var angles = List<F64>()
+  for rib in ribs {
+    if angles.last() is some(last) and rib.angle - last < gap { continue }
+    angles.push(rib.angle)
+  }
+
+  ribs_at(angles)
+}
+
+fn alternate(ribs: [Rib], first: Int) -> List<Rib> {
+  var chosen = List<Rib>()
+  for at in first..ribs.size by 2 { chosen.push(ribs[at]) }
+  chosen
+}
+
+// A fan, as it's built up a layer at a time. Widths and radii are in hundredths of the reach.
+type Fan { planting: Planting, ribs: List<Rib>, layers: List<Layer> = [] }
+
+fn Fan.at(self, angle: F64, height: F64) -> Point { place(@planting, angle, height) }
+
+fn Fan.hands(self, size: F64) -> F64 { size * F64(@planting.jump.reach()) / 100.0 }
+
+// Stamps the pole at each tick, tapering toward its foot.
+fn Fan.spokes(edit self, ink: Ink, high: F64, width: F64) {
+  shapes = @ribs.map(rib => {
+    half = min((width / 200.0).to_degrees(), rib.room * 0.2)
+    Shape.polygon([@planting.foot, @at(rib.angle - half, high), @at(rib.angle + half, high)])
+  })
+
+  @layers.push(Layer { ink, shapes })
+}
+
+// `fullness` is the share of its room that each petal fills.
+fn Fan.petals(edit self, ink: Ink, ribs: [Rib], low: F64, high: F64, fullness: F64) {
+  shoulder = low + 0.72 * (high - low)
+  shapes = ribs.map(rib => {
+    half = 0.55 * rib.room * fullness
+    base = @at(rib.angle, low)
+    tip = @at(rib.angle, high)
+
+    // A blob keeps a corner sharp if it's given twice.
+    Shape.blob([
+      base,
+      base,
+      @at(rib.angle - half, shoulder),
+      tip,
+      tip,
+      @at(rib.angle + half, shoulder),
+    ])
+  })
+
+  @layers.push(Layer { ink, shapes })
+}
+
+fn Fan.beads(edit self, ink: Ink, ribs: [Rib], height: F64, radius: F64) {
+  shapes = ribs.map(rib => Shape.dot(@at(rib.angle, height), @hands(radius)))
+  @layers.push(Layer { ink, shapes })
+}
+
+// An arc of color from the first stamp to the last.
+fn Fan.band(edit self, ink: Ink, low: F64, high: F64) {
+  first = @ribs[0].angle - 1.0
+  span = @ribs[@ribs.size - 1].angle + 1.0 - first
+  angles = List.filled_by(33, at => first + span * F64(at) / 32.0)
+  outline = angles.map(angle => @at(angle, high)) + angles.reversed().map(angle => @at(angle, low))
+  @layers.push(Layer { ink, shapes: [:polygon(outline)] })
+}
+
+// Rings around the pole's foot, from the outside in.
+fn Fan.hub(edit self, inks: [Ink], radius: F64) {
+  for at, ink in inks {
+    share = 1.0 - F64(at) / (F64(inks.size) + 0.3)
+    @layers.push(Layer { ink, shapes: [:dot(@planting.foot, @hands(radius * share))] })
+  }
+}
+
+// Petals in ochre and pink by turns, edged in wax.
+fn Fan.two_tone_petals(edit self, ribs: [Rib], low: F64, high: F64, fullness: F64) {
+  inset = 0.05 * (high - low)
+  @petals(:wax, ribs, low, high, fullness)
+  @petals(:ochre, alternate(ribs, 0), low + inset, high - inset, 0.85 * fullness)
+  @petals(:pink, alternate(ribs, 1), low + inset, high - inset, 0.85 * fullness)
+}
+
+fn Fan.draw_bare(edit self, ribs: [Rib]) {
+  @spokes(:ochre, 1.0, 2.2)
+  @spokes(:wax, 1.0, 1.8)
+  @beads(:wax, ribs, 1.0, 3.2)
+  @beads(:pink, ribs, 1.0, 2.8)
+  @hub([:wax, :pink], 5.0)
+}
+
+fn Fan.draw_budding(edit self, ribs: [Rib]) {
+  @spokes(:wax, 1.0, 2.0)
+  @two_tone_petals(ribs, 0.42, 0.94, 0.85)
+  @beads(:wax, ribs, 1.02, 3.4)
+  @beads(:pink, ribs, 1.02, 2.8)
+  @hub([:wax, :ochre, :indigo], 10.0)
+}
+
+fn Fan.draw_flowering(edit self, ribs: [Rib]) {
+  @spokes(:wax, 1.06, 2.0)
+  @two_tone_petals(ribs, 0.3, 1.02, 1.2)
+  @beads(:indigo, ribs, 0.78, 1.9)
+  @band(:wax, 0.2, 0.42)
+  @band(:pink, 0.22, 0.39)
+  @spokes(:indigo, 0.68, 1.3)
+  @beads(:wax, ribs, 1.08, 3.8)
+  @beads(:ochre, ribs, 1.08, 3.0)
+  @hub([:wax, :ochre, :indigo, :wax], 15.0)
+}
+
+// The spokes are now so close that the fan is solid, and they show as dark lines across it.
+fn Fan.draw_solid(edit self, ribs: [Rib]) {
+  crown = spaced(ribs, 7.5)
+  @petals(:indigo, crown, 0.7, 1.28, 1.55)
+  @two_tone_petals(crown, 0.7, 1.24, 1.25)
+  @beads(:indigo, crown, 1.09, 1.7)
+  @band(:indigo, 0.0, 1.02)
+  @band(:wax, 0.0, 1.0)
+  @band(:pink, 0.66, 0.97)
+  @band(:ochre, 0.24, 0.54)
+  @petals(:wax, ribs, 0.68, 0.92, 0.8)
+  @spokes(:indigo, 1.0, 1.2)
+  @beads(:indigo, ribs, 0.99, 2.6)
+  @beads(:wax, ribs, 0.99, 1.7)
+  @beads(:ochre, ribs, 0.99, 1.2)
+  @band(:indigo, 0.55, 0.66)
+  @beads(:wax, spaced(ribs, 6.5), 0.605, 2.6)
+  @hub([:indigo, :wax, :pink, :indigo, :ochre], 22.0)
+}
+
+// Whiskers and peacock feathers, which go behind a solid fan.
+fn Fan.draw_plumes(edit self, ribs: [Rib]) {
+  plumes = spaced(ribs, 15.0)
+  @spokes(:ochre, 1.6, 0.8)
+  @petals(:indigo, plumes, 0.8, 1.72, 1.1)
+  @petals(:wax, plumes, 0.8, 1.68, 0.95)
+  @petals(:pink, plumes, 0.85, 1.63, 0.82)
+  @beads(:indigo, plumes, 1.38, 9.5)
+  @beads(:wax, plumes, 1.38, 7.5)
+  @beads(:ochre, plumes, 1.38, 6.5)
+  @beads(:indigo, plumes, 1.38, 3.2)
 }
 
 pub fn draw(planting: Planting) -> List<Layer> {
-  angles = planting.jump.stamps().map(angle => degrees(angle))
-  [Layer { ink: :wax, shapes: angles.map(angle => spoke(planting, angle, 1.8)) }]
+  jump = planting.jump
+  ribs = ribs_at(jump.stamps().map(angle => degrees(angle)))
+  var fan = Fan { planting, ribs }
+  match vault.closeness(jump.spare()) {
+    _ if not jump.crosses() => fan.draw_bare(ribs)
+    :easy => fan.draw_bare(ribs)
+    :brisk => fan.draw_budding(ribs)
+    :close => fan.draw_flowering(ribs)
+    :narrow => fan.draw_solid(ribs)
+    :whisker => {
+      fan.draw_plumes(ribs)
+      fan.draw_solid(ribs)
+    }
+  }
+
+  fan.layers
 }

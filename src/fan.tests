@@ -3,7 +3,10 @@ fn planted(jump: vault.Jump) -> Planting {
 }
 
 test "the pole is stamped once for each tick" (jump: vault.Jump) {
-  expect draw(planted(jump))[0].shapes.size == jump.stamps().size
+  expect draw(planted(jump)).any(layer => {
+    layer.shapes.count(shape => shape is :polygon(corners) and corners[0] == plane.origin)
+      == jump.stamps().size
+  })
 }
 
 test "a fan opens to the left, or to the right after a flip" {
@@ -13,4 +16,25 @@ test "a fan opens to the left, or to the right after a flip" {
       .distance_to(Point { x: 0.0, y: 80.0 })
     < 0.001
   expect place(planting, -80.0, 1.0).x < 0.0 < place(planting, 80.0, 1.0).x
+}
+
+test "each grade of closeness has more ornament than any safer one" {
+  var counts = List<(vault.Closeness, Int)>()
+  for legs in 1..=100 {
+    for climb in 0..=30 {
+      jump = vault.Jump { legs, run_up: 11, climb }
+      if not jump.crosses() { continue }
+      counts.push(
+        (vault.closeness(jump.spare()), draw(planted(jump)).sum(layer => layer.shapes.size))
+      )
+    }
+  }
+
+  ranges = vault.Closeness.all.map(
+    grade => counts.filter(count => count.0 == grade).map(count => count.1).sorted()
+  )
+  for at in 1..ranges.size {
+    safer = ranges[at - 1]
+    expect safer[safer.size - 1] < ranges[at][0]
+  }
 }
