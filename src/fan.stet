@@ -1,5 +1,6 @@
 // The mark of one jump: the pole, seen from the side and stamped at each tick of its swing.
 import ./ink { Ink, Layer, Shape }
+import ./mud
 import ./plane { Point }
 import ./trip { Planting }
 import ./vault
@@ -186,12 +187,20 @@ fn Fan.draw_plumes(edit self, ribs: [Rib]) {
   @beads(:indigo, plumes, 1.38, 3.2)
 }
 
+// The fan breaks off where the pole stalled, and the mud lies where the rest would have been. A
+// near miss keeps its solid colors.
+fn Fan.draw_fall(edit self, ribs: [Rib]) {
+  jump = @planting.jump
+  @layers.append(mud.draw(@at(62.0, 0.8), @hands(85.0), seed: jump.spare()))
+  if degrees(jump.crest()) > -30.0 { @draw_solid(ribs) } else { @draw_bare(ribs) }
+}
+
 pub fn draw(planting: Planting) -> List<Layer> {
   jump = planting.jump
   ribs = ribs_at(jump.stamps().map(angle => degrees(angle)))
   var fan = Fan { planting, ribs }
   match vault.closeness(jump.spare()) {
-    _ if not jump.crosses() => fan.draw_bare(ribs)
+    _ if not jump.crosses() => fan.draw_fall(ribs)
     :easy => fan.draw_bare(ribs)
     :brisk => fan.draw_budding(ribs)
     :close => fan.draw_flowering(ribs)

@@ -38,3 +38,9 @@ test "each grade of closeness has more ornament than any safer one" {
     expect safer[safer.size - 1] < ranges[at][0]
   }
 }
+
+test "every fall has a great blot of mud, and no crossing has any" (jump: vault.Jump) {
+  blots = draw(planted(jump)).filter(layer => layer.ink == :mud)
+  expect blots.size == if jump.crosses() { 0 } else { 1 }
+  if plane.bounds(ink.extremes(blots)) is some(box) { expect box.width() > 1.5 * F64(jump.reach()) }
+}
