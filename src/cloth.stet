@@ -2,8 +2,8 @@
 import markup
 import ./fan
 import ./ink { Ink, Layer, number, pair }
+import ./layout
 import ./note
-import ./plane { Point }
 import ./trip { Trip }
 
 const width = 1800.0
@@ -11,12 +11,14 @@ const height = 1200.0  // of the printed part, above the selvedge
 const selvedge_height = 56.0
 
 fn pattern(layers: [Layer]) -> Html {
-  box = plane.bounds(ink.extremes(layers)) else return ""
-  scale = 0.9 * min(width / box.width(), height / box.height())
-  center = box.center()
-  corner = Point { x: width / 2.0 - center.x * scale, y: height / 2.0 - center.y * scale }
+  repeat = layout.arrange(ink.extremes(layers), width, height) else return ""
   paths = layers.map(layer => layer.svg())
-  "<g transform='translate({pair(corner)}) scale({scale})'>\n{paths}</g>"
+  var copies = List<Html>()
+  for place in repeat.places {
+    copies.push("<use href='#route' transform='translate({pair(place)}) scale({repeat.scale})'/>\n")
+  }
+
+  "<defs><g id='route'>\n{paths}</g></defs>\n{copies}"
 }
 
 // The undyed edge, where a mill prints its name.
@@ -38,7 +40,7 @@ pub fn print(made: Trip) -> Text {
     <svg xmlns="http://www.w3.org/2000/svg" viewBox="0 0 {width} {height + selvedge_height}">
     <title>{words}</title>
     <rect width="{number(width)}" height="{number(height)}" fill="{Ink.indigo.color}"/>
-    {pattern(layers)}
+    <svg width="{number(width)}" height="{number(height)}">{pattern(layers)}</svg>
     {selvedge(words)}
     </svg>
 
