@@ -5,6 +5,7 @@ import ./ink { Ink, Layer, number, pair }
 import ./layout
 import ./note
 import ./trip { Trip }
+import ./wax
 
 const width = 1800.0
 const height = 1200.0  // of the printed part, above the selvedge
@@ -26,7 +27,7 @@ fn selvedge(words: Str) -> Html {
   baseline = number(height + 36.0)
   """
     <rect y="{number(height)}" width="{number(width)}" height="{number(selvedge_height)}" fill="{Ink.wax.color}"/>
-    <g font-family="Georgia, 'DejaVu Serif', serif" font-size="19" font-weight="bold">
+    <g font-family="Georgia, 'DejaVu Serif', serif" font-size="18" font-weight="bold">
     <text x="24" y="{baseline}" fill="{Ink.indigo.color}">{words}</text>
     <text x="{number(width - 24.0)}" y="{baseline}" text-anchor="end" fill="{Ink.pink.color}">REAL CANAL WAX</text>
     </g>
@@ -40,7 +41,11 @@ pub fn print(made: Trip) -> Text {
     <svg xmlns="http://www.w3.org/2000/svg" viewBox="0 0 {width} {height + selvedge_height}">
     <title>{words}</title>
     <rect width="{number(width)}" height="{number(height)}" fill="{Ink.indigo.color}"/>
-    <svg width="{number(width)}" height="{number(height)}">{pattern(layers)}</svg>
+    <svg width="{number(width)}" height="{number(height)}">
+    {wax.ripples(width, height)}
+    {pattern(layers)}
+    {wax.crackle(width, height)}
+    </svg>
     {selvedge(words)}
     </svg>
 

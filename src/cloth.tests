@@ -15,3 +15,10 @@ test "a jump always prints, with its note on the selvedge" (jump: vault.Jump) {
 test "running, walking and turning leave the cloth bare" {
   expect print(trip_of("run 9 turn 40 flip walk 3")) == print(trip_of(""))
 }
+
+test "a route prints the same every time, in all three colors and crackled" {
+  svg = print(trip_of("run 10 plant climb 72"))
+  expect svg == print(trip_of("run 10 plant climb 72"))
+  for color in [Ink.indigo, Ink.ochre, Ink.pink] { expect svg.contains(color.color) }
+  expect svg.contains(wax.crackle(width, height).text())
+}

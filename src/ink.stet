@@ -9,7 +9,7 @@ pub table Ink | color: Str | slip_x: F64 | slip_y: F64 {
   indigo      | "#1b1c5e"  | 0.0         | 0.0
   ochre       | "#eda417"  | 0.9         | 0.7
   pink        | "#ff2a85"  | -0.8        | 0.8
-  mud         | "#4a2812"  | 0.3         | -0.4
+  mud         | "#633312"  | 0.3         | -0.4
 }
 
 pub type Shape =
