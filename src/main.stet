@@ -12,7 +12,7 @@ import ./vault
 data Options {
   file: cli.FileOrDash?,
   out: cli.FileOrDash?,                 // save the SVG here, and don't print it
-  legs: vault.Legs = vault.fresh_legs,  // the strength to start with, up to 100
+  legs: vault.Legs = vault.fresh_legs,  // the strength to start with
   jumps: Bool,                          // list how each jump went
 }
 

@@ -1,0 +1,33 @@
+// The routes in examples/ have to keep doing what their comments and the README say.
+import ./note
+import ./route
+import ./trip { Trip }
+import ./vault
+
+const disaster: Str = embed "../examples/disaster.vault"
+const moths: Str = embed "../examples/moths.vault"
+const thistledown: Str = embed "../examples/thistledown.vault"
+const whisker: Str = embed "../examples/whisker.vault"
+const wreath: Str = embed "../examples/wreath.vault"
+
+fn trip_of(source: Str, legs: vault.Legs = 100) -> Trip { trip.follow(route.parse(source), legs) }
+
+fn spokes(source: Str) -> List<Int> {
+  trip_of(source).plantings.map(planting => planting.jump.stamps().size)
+}
+
+test "whisker survives by 1, and falls on legs that are any weaker" {
+  expect note.summary(trip_of(whisker))
+    == "Dry after 1 jump. Jump 1 crossed by a whisker, with 1 momentum to spare."
+  expect trip_of(whisker, legs: 99).ending == :fell
+}
+
+test "disaster thickens for eight jumps, and falls on the ninth" {
+  expect spokes(disaster)[..8].is_sorted() and spokes(disaster)[7] > 5 * spokes(disaster)[0]
+  expect note.summary(trip_of(disaster)).starts_with("Mud! Jump 9 ")
+}
+
+test "the others stay dry" {
+  expect trip_of(each(moths, thistledown, wreath)).ending == :finished
+  expect spokes(thistledown).all(count => count <= 7)
+}
