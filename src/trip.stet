@@ -12,6 +12,9 @@ pub data Planting { jump: Jump, foot: Point, heading: Degrees, is_flipped: Bool 
 pub type Ending = finished | fell | worn_out
 
 pub type Trip { pub readonly plantings: List<Planting>, pub readonly ending: Ending }
+  // Nothing comes after a fall, and a trip is called a fall exactly when it has one.
+  claim every at in 0..@plantings.size - 1 { @plantings[at].jump.crosses() }
+  claim (@ending == :fell) == (@plantings.last() is some(last) and not last.jump.crosses())
 
 type Vaulter {
   legs: Legs,
@@ -45,8 +48,15 @@ fn Vaulter.jump(edit self, climb: vault.Climb) -> Planting {
 data Loop { body: Size, rounds_left: route.Rounds }
 
 pub fn follow(steps: [Step], legs: Legs) -> Trip {
+  claim terminates
+  claim every at in 0..result.plantings.size - 1 {
+    result.plantings[at].jump.legs >= result.plantings[at + 1].jump.legs
+  }
+
   var vaulter = Vaulter { legs }, plantings = List<Planting>(), loops = List<Loop>(), at: Size = 0
   while at < steps.size {
+    decreases (vaulter.legs, steps.size - at)
+
     step = steps[at]
     at += 1
     match step {

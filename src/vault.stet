@@ -2,6 +2,8 @@
 //
 // Everything here is in whole numbers, so that no rounding of a float can tip a close jump.
 
+must not panic
+
 pub const fresh_legs = 100
 pub const longest_run_up = 40  // After this many paces the vaulter is at top speed.
 pub const highest_climb = 100
@@ -46,12 +48,19 @@ pub fn Jump.distance(self) -> Int { grip + @reach() }
 
 // Where the pole is slowest: upright for a crossing, and where it stalls for a fall.
 pub fn Jump.crest(self) -> Angle {
+  // A fall stalls at least 0.7° short, so its note never rounds to 0.0°.
+  claim if @crosses() { result == 0 } else { result <= -70 }
+
   if @crosses() { return 0 }
   -(lean * lean * -@spare() / @cost()).isqrt()
 }
 
 // The highest climb that would cross with these legs and this run-up, if any would.
 pub fn Jump.best_climb(self) -> Climb? {
+  claim every climb: Climb {
+    (Jump { ..self, climb }).crosses() == (result is some(best) and climb <= best)
+  }
+
   for climb in reverse 0..=highest_climb {
     if (Jump { ..self, climb }).crosses() { return climb }
   }
@@ -69,17 +78,25 @@ pub fn Jump.stamps(self) -> List<Angle> {
 }
 
 fn sweep(spare: Size, crest: Angle, end: Angle) -> List<Angle> {
+  claim terminates
+  claim result.size == ticks_left(spare, crest, -lean, end)
+
   var stamps = List<Angle>(), angle: Int = -lean
   while angle <= end {
+    invariant stamps.size + ticks_left(spare, crest, angle, end)
+      == ticks_left(spare, crest, -lean, end)
+    decreases lean - angle
+
     stamps.push(angle)
-    angle += tick(spare, angle - crest)
+    angle += tick(spare, crest, angle)
   }
 
   stamps
 }
 
 // How far the pole swings in one tick. It slows toward its crest, and speeds up beyond.
-fn tick(spare: Size, from_crest: Int) -> Int {
+fn tick(spare: Size, crest: Angle, angle: Angle) -> Int {
+  from_crest = angle - crest
   min(creep + spare + from_crest * from_crest / 100_000, fastest_swing)
 }
 
@@ -98,4 +115,50 @@ pub table closeness(spare: Int) -> Closeness {
   400..=799  => :close
   50..=399   => :narrow
   else       => :whisker
+}
+
+// Proofs about pairs of jumps
+
+pub proof fn climbing_goes_farther_and_costs_momentum(low: Jump, high: Jump) {
+  require low.legs == high.legs, low.run_up == high.run_up, low.climb < high.climb
+  claim low.distance() < high.distance() and low.spare() > high.spare()
+}
+
+pub proof fn no_handicap_rescues_a_fall(fall: Jump, worse: Jump) {
+  require not fall.crosses()
+  require worse.legs <= fall.legs, worse.run_up <= fall.run_up, worse.climb >= fall.climb
+  claim not worse.crosses()
+}
+
+pub proof fn closer_never_has_fewer_spokes(closer: Jump, safer: Jump) {
+  require 0 <= closer.spare() <= safer.spare()
+  claim closer.stamps().size >= safer.stamps().size
+  claim Int(closeness(closer.spare())) >= Int(closeness(safer.spare()))
+
+  slower_pole_never_overtakes(closer.spare(), safer.spare(), -lean, -lean)
+}
+
+// How many times the pole is stamped from `angle` on.
+spec fn ticks_left(spare: Size, crest: Angle, angle: Int, end: Angle) -> Int {
+  claim result >= 0
+  decreases lean - angle
+
+  if angle > end or angle < -lean { return 0 }
+  1 + ticks_left(spare, crest, angle + tick(spare, crest, angle), end)
+}
+
+proof fn slower_pole_never_overtakes(slow: Size, fast: Size, behind: Int, ahead: Int) {
+  require slow <= fast, -lean <= behind <= ahead
+  claim ticks_left(slow, 0, behind, lean) >= ticks_left(fast, 0, ahead, lean)
+  decreases lean - behind
+
+  if ahead <= lean {
+    prove behind * behind - ahead * ahead <= 2 * lean * (ahead - behind)
+    slower_pole_never_overtakes(
+      slow,
+      fast,
+      behind + tick(slow, 0, behind),
+      ahead + tick(fast, 0, ahead),
+    )
+  }
 }
