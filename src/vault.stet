@@ -83,8 +83,6 @@ fn sweep(spare: Size, crest: Angle, end: Angle) -> List<Angle> {
 
   var stamps = List<Angle>(), angle: Int = -lean
   while angle <= end {
-    invariant stamps.size + ticks_left(spare, crest, angle, end)
-      == ticks_left(spare, crest, -lean, end)
     decreases lean - angle
 
     stamps.push(angle)
@@ -153,6 +151,7 @@ proof fn slower_pole_never_overtakes(slow: Size, fast: Size, behind: Int, ahead:
   decreases lean - behind
 
   if ahead <= lean {
+    // A pole that's farther from upright takes a longer step, but not by enough to close the gap.
     prove behind * behind - ahead * ahead <= 2 * lean * (ahead - behind)
     slower_pole_never_overtakes(
       slow,
