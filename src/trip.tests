@@ -58,3 +58,73 @@ test "the same jump with the same strength ends the same way anywhere" (
   expect trip.plantings.map(planting => planting.jump) == [jump]
   expect trip.ending == follow(steps[3..], jump.legs).ending
 }
+
+// A route as a tree, to compare `follow` with a plain reading of the README.
+type Phrase = sprint(Small) | stroll | plant(Small) | rounds(Small, List<Phrase>)
+type Small = Int where 1 <= it <= 6
+
+fn spell(phrases: [Phrase]) -> Text {
+  words: List<Text> = phrases.map(phrase => match phrase {
+    :sprint(n) => "run {3 * n}"
+    :stroll => "walk -1 turn 50"
+    :plant(n) => "run 5 plant climb {7 * n}"
+    :rounds(n, body) => "repeat {n} [{spell(body)}]"
+  })
+
+  words.join("\n")
+}
+
+type Model {
+  legs: Int = 100,
+  paces: Int = 0,
+  jumps: List<(Int, Int, Int)> = [],
+  ending: Ending = :finished,
+}
+
+fn Model.act(edit self, phrases: [Phrase]) {
+  for phrase in phrases {
+    if @ending != :finished { return }
+    match phrase {
+      :sprint(n) => @paces += 3 * n
+      :stroll => @paces = 0
+      :plant(n) => {
+        paces = min(@paces + 5, 40)
+        @jumps.push((@legs, paces, 7 * n))
+        @paces = 0
+        if @legs * 150 * paces / (paces + 5) < 3000 + 97 * 7 * n { @ending = :fell }
+      }
+      :rounds(n, body) => for round in 0..n {
+        if round > 0 and @ending == :finished {
+          @legs -= 2
+          if @legs <= 0 { @ending = :worn_out }
+        }
+
+        @act(body)
+      }
+    }
+  }
+}
+
+test "nested repeats match a simple model" (phrases: List<Phrase>) {
+  var model = Model {}
+  model.act(phrases)
+  trip = trip_of(spell(phrases))
+  jumps = trip.plantings.map(planting => planting.jump)
+  expect jumps.map(jump => (Int(jump.legs), Int(jump.run_up), Int(jump.climb))) == model.jumps
+  expect trip.ending == model.ending
+}
+
+table Token | text: Str {
+  open      | "repeat 2 ["
+  close     | "]"
+  stray     | "["
+  run       | "run 9"
+  plant     | "plant"
+  climb     | "climb 9"
+}
+
+test "any jumble of words is refused or followed" (tokens: List<Token>) {
+  steps = route.parse(tokens.map(token => token.text).join(" ")) catch _ { return }
+  expect follow(steps, 100).plantings.is_empty() == not tokens.has(:plant)
+    or follow(steps, 100).ending == :worn_out
+}
