@@ -12,3 +12,14 @@
 4. Climbing higher carries me farther and costs momentum, so it never rescues a jump. Nor do tired legs.
 5. Every repeat tires the legs, and every route comes to an end.
 6. The vaulter only marks the cloth while on the pole.
+
+## Other rules that a user would notice
+- Runs add up, even with a turn between them. A walk or a jump starts the count again.
+- Legs never recover. If a repeat would tire them to 0, the route ends there, and the note says that
+  the legs gave out. So no route goes round more than 49 times in all, however its repeats nest.
+- A route with no jumps prints bare cloth. The ripples and the crackle belong to the cloth, and are
+  the same for every route.
+- A dry trip's note names its closest jump, or the first of them if there's a tie.
+- The cloth is always the same size. The route is scaled to fit, and shows whole in the middle.
+- A fall that stalls within 30° of upright keeps its solid colors. A worse one leaves bare spokes.
+- `--out` refuses to overwrite the route's own file.
