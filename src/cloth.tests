@@ -1,3 +1,6 @@
+import ./ink { Shape }
+import ./plane { Point }
+import ./reader
 import ./route
 import ./vault
 
@@ -21,4 +24,123 @@ test "a route prints the same every time, in all three colors and crackled" {
   expect svg == print(trip_of("run 10 plant climb 72"))
   for color in [Ink.indigo, Ink.ochre, Ink.pink] { expect svg.contains(color.color) }
   expect svg.contains(wax.crackle(width, height).text())
+}
+
+// After 14 paces on fresh legs, these climbs give every grade of crossing, and then falls.
+type Daring = Int where 68 <= it <= 86
+data Hop { turn: route.Degrees, flips: Bool, climb: Daring }
+type Hops = List<Hop> where 1 <= it.size <= 5
+
+fn trip_by(hops: [Hop]) -> Trip {
+  lines: List<Text> = hops.map(hop => {
+    "turn {hop.turn} {if hop.flips { "flip" } else { "" }} run 14 plant climb {hop.climb}"
+  })
+
+  trip_of(lines.join("\n"))
+}
+
+// The SVG rounds each number to a tenth.
+fn is_near(a: Point, b: Point) -> Bool { (a.x - b.x).abs() < 0.08 and (a.y - b.y).abs() < 0.08 }
+
+fn is_same_shape(printed: Shape, drawn: Shape) -> Bool {
+  match (printed, drawn) {
+    (:polygon(a), :polygon(b)) | (:blob(a), :blob(b)) =>
+      a.size == b.size and not List.filled_by(a.size, at => is_near(a[at], b[at])).has(false)
+    (:dot(a, radius_a), :dot(b, radius_b)) => is_near(a, b) and (radius_a - radius_b).abs() < 0.03
+    else => false
+  }
+}
+
+// The cloth has each jump's fan, shape for shape and in order, and no other marks.
+fn check_marks(made: Trip, svg: Str) {
+  printed = reader.layers(svg)
+  var next = 0
+  for planting in made.plantings {
+    for drawn in fan.draw(planting) {
+      expect next < printed.size
+      expect printed[next].ink == drawn.ink and printed[next].shapes.size == drawn.shapes.size
+      for at, shape in drawn.shapes { expect is_same_shape(printed[next].shapes[at], shape) }
+      next += 1
+    }
+  }
+
+  expect next == printed.size
+  expect printed.count(layer => layer.ink == :mud) == if made.ending == :fell { 1 } else { 0 }
+}
+
+// The route is repeated past every edge of the cloth, and one repeat is whole and in the middle.
+fn check_repeats(svg: Str) {
+  marks = plane.bounds(ink.extremes(reader.layers(svg))) else panic("the route has marks")
+  boxes = reader.repeats(svg).map(repeat => plane.Bounds {
+    left: repeat.place.x + repeat.scale * marks.left,
+    top: repeat.place.y + repeat.scale * marks.top,
+    right: repeat.place.x + repeat.scale * marks.right,
+    bottom: repeat.place.y + repeat.scale * marks.bottom,
+  })
+
+  middles = boxes.filter(box => box.center().distance_to(Point { x: 900.0, y: 600.0 }) < 5.0)
+  expect middles.size == 1
+  middle = middles[0]
+  expect middle.left > 0.0 and middle.right < 1800.0 and middle.top > 0.0 and middle.bottom < 1200.0
+
+  // It's scaled to fit, and not shrunk to a speck.
+  expect middle.width() > 1800.0 / 6.0 or middle.height() > 1200.0 / 6.0
+
+  // A repeat's box leaves out the gap around it, so the last one may stop a little short.
+  expect boxes.size >= 3
+  expect boxes.any(box => box.left < 100.0) and boxes.any(box => box.right > 1700.0)
+  expect boxes.any(box => box.top < 100.0) and boxes.any(box => box.bottom > 1100.0)
+}
+
+fn check_cloth(made: Trip) {
+  svg = print(made)
+  check_marks(made, svg)
+  check_repeats(svg)
+  expect svg.contains(">{note.summary(made)}</text>")
+}
+
+test "the cloth repeats every jump of a trip, with mud just if it fell" (hops: Hops) {
+  check_cloth(trip_by(hops))
+}
+
+test "so does the cloth of an extreme trip" {
+  check_cloth(
+    trip_of(
+      each(
+        "plant",
+        "run 40 plant",
+        "run 2 plant climb 100",
+        "run 40 plant plant",
+        "repeat 9 [ run 10 plant climb 60 ]",
+        "repeat 50 [ run 1000 plant ]",
+        "turn 90 repeat 50 [ run 1000 plant ]",
+        "turn 45 repeat 50 [ run 1000 plant ]",
+        "run 10 plant repeat 99 []",
+      )
+    )
+  )
+}
+
+test "a jump that follows a fall isn't printed" {
+  expect print(trip_of("run 9 plant plant run 40 plant")) == print(trip_of("run 9 plant plant"))
+}
+
+test "every cloth has the same size, ground and crackle, with the route between them" {
+  svg = print(trip_of(each("", "plant", "run 10 plant climb 72", "repeat 9 [ run 999 plant ]")))
+  expect svg.starts_with(`<svg xmlns="http://www.w3.org/2000/svg" viewBox="0 0 1800 1256">`)
+  ground = """
+    <rect width="1800.0" height="1200.0" fill="{Ink.indigo.color}"/>
+    <svg width="1800.0" height="1200.0">
+    {wax.ripples(1800.0, 1200.0).text()}
+    """
+  crackle = wax.crackle(1800.0, 1200.0).text()
+  marks = reader.between(svg, "</title>\n{ground}", "{crackle}\n</svg>\n")
+  expect marks.count("<use ") == svg.count("#route")
+  expect marks.is_blank() == svg.contains("No jumps")
+}
+
+test "the note is in indigo on the pale selvedge, below the pattern" {
+  edge = reader.between(print(trip_of("plant")), "\n</svg>\n", "</text>")
+  expect edge.starts_with(`<rect y="1200.0" width="1800.0" height="56.0" fill="#fbf0d5"/>`)
+  expect edge.contains(`<text x="24" y="1236.0" fill="#1b1c5e">Mud! Jump 1 `)
 }
