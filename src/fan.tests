@@ -18,6 +18,82 @@ test "a fan opens to the left, or to the right after a flip" {
   expect place(planting, -80.0, 1.0).x < 0.0 < place(planting, 80.0, 1.0).x
 }
 
+// Where a point of a fan at the origin, facing right, belongs in `planting`'s fan.
+fn moved(point: Point, planting: Planting) -> Point {
+  y = if planting.is_flipped { -point.y } else { point.y }
+  turn = F64(planting.heading).to_radians()
+  Point {
+    x: planting.foot.x + point.x * turn.cos() - y * turn.sin(),
+    y: planting.foot.y + point.x * turn.sin() + y * turn.cos(),
+  }
+}
+
+fn anchors(layers: [Layer]) -> List<Point> {
+  layers.flat_map(layer => layer.shapes.flat_map(shape => shape_anchors(shape)))
+}
+
+fn shape_anchors(shape: Shape) -> List<Point> {
+  match shape {
+    :polygon(corners) | :blob(corners) => corners
+    :dot(center, _) => [center]
+  }
+}
+
+// The middle of the blot of mud, which its innermost ring of bubbles goes around.
+fn mud_center(layers: [Layer]) -> Point {
+  at = layers.find_where(layer => layer.ink == :mud) else panic("there's no mud")
+  ring = anchors([layers[at + 3]])
+  Point { x: ring.sum(p => p.x) / F64(ring.size), y: ring.sum(p => p.y) / F64(ring.size) }
+}
+
+// The layers after a blot's bubbles, or all of them if there's no blot.
+fn without_mud(layers: [Layer]) -> [Layer] {
+  if layers.find_where(layer => layer.ink == :mud) is some(at) { layers[at + 4..] } else { layers }
+}
+
+test "a fan of each kind, and its mud, move with the foot, the heading and the flip" {
+  // These are the five grades, a near miss and a bad fall.
+  jump = vault.Jump { legs: 100, run_up: 14, climb: each(0, 72, 77, 80, 83, 84, 100) }
+  foot = Point { x: -310.0, y: 47.0 }
+  planting = Planting { jump, foot, heading: each(0, 90, 217), is_flipped: each(false, true) }
+  plain = draw(planted(jump))
+  turned = draw(planting)
+  wanted = anchors(without_mud(plain)).map(point => moved(point, planting))
+  found = anchors(without_mud(turned))
+  expect found.size == wanted.size
+  for at, point in found { expect point.distance_to(wanted[at]) < 0.001 }
+  if not jump.crosses() {
+    expect mud_center(turned).distance_to(moved(mud_center(plain), planting)) < 0.001
+  }
+}
+
+// Whether the layer has a spoke from the origin for each tick, which leans as the pole did. Past
+// upright the climb is over, so the spoke is at least as long as the vaulter's reach.
+fn is_stamped(layer: Layer, jump: vault.Jump) -> Bool {
+  stamps = jump.stamps()
+  if layer.shapes.size != stamps.size { return false }
+  for at, angle in stamps {
+    :polygon([foot, left, right]) = layer.shapes[at] else return false
+    tip = left.halfway_to(right)
+    length = foot.distance_to(tip)
+    lean = tip.x.atan2(-tip.y).to_degrees()
+    shortest = if angle >= 0 { 24.0 + F64(jump.climb) } else { 24.0 }
+    if foot != plane.origin
+        or left.distance_to(right) < 0.05
+        or (lean - F64(angle) / 100.0).abs() > 0.05
+        or not (0.99 * shortest < length < 1.07 * (24.0 + F64(jump.climb))) {
+      return false
+    }
+  }
+
+  true
+}
+
+test "each spoke leans as the pole did at its tick" (any_jump: vault.Jump) {
+  jump = each(any_jump, vault.Jump { legs: 100, run_up: 14, climb: each(72, 77, 80, 83, 84) })
+  expect draw(planted(jump)).any(layer => is_stamped(layer, jump))
+}
+
 test "each grade of closeness has more ornament than any safer one" {
   var counts = List<(vault.Closeness, Int)>()
   for legs in 1..=100 {

@@ -24,6 +24,12 @@ test "a turn is to the right, and a flip changes only the fan's side" {
   expect planting.heading == 90 and planting.is_flipped
 }
 
+test "turns add up, and a second flip flips back" {
+  trip = trip_of("turn 100 flip run 9 plant turn 290 run 9 plant turn -75 flip run 9 plant")
+  expect trip.plantings.map(planting => (Int(planting.heading), planting.is_flipped))
+    == [(100, true), (30, true), (315, false)]
+}
+
 test "runs add up to a top speed, and a walk or a jump uses up the run" {
   trip = trip_of("run 4 turn 9 run 5 plant run 30 run 30 plant run 9 walk 1 run 3 plant plant")
   expect trip.plantings.map(planting => Int(planting.jump.run_up)) == [9, 40, 3, 0]
@@ -60,13 +66,25 @@ test "the same jump with the same strength ends the same way anywhere" (
 }
 
 // A route as a tree, to compare `follow` with a plain reading of the README.
-type Phrase = sprint(Small) | stroll | plant(Small) | rounds(Small, List<Phrase>)
+type Phrase =
+  | sprint(Small)
+  | stroll
+  | amble(Signed)
+  | veer(Signed)
+  | flip
+  | plant(Small)
+  | rounds(Small, List<Phrase>)
+
+type Signed = Int where -1000 <= it <= 1000
 type Small = Int where 1 <= it <= 6
 
 fn spell(phrases: [Phrase]) -> Text {
   words: List<Text> = phrases.map(phrase => match phrase {
     :sprint(n) => "run {3 * n}"
     :stroll => "walk -1 turn 50"
+    :amble(paces) => "walk {paces}"
+    :veer(degrees) => "turn {degrees}"
+    :flip => "flip"
     :plant(n) => "run 5 plant climb {7 * n}"
     :rounds(n, body) => "repeat {n} [{spell(body)}]"
   })
@@ -74,23 +92,45 @@ fn spell(phrases: [Phrase]) -> Text {
   words.join("\n")
 }
 
+// Where a pole was planted, after turns that total `turned` degrees and after `flips` flips.
+data Spot { x: F64, y: F64, turned: Int, flips: Int }
+
 type Model {
-  legs: Int = 100,
+  legs: Int,
   paces: Int = 0,
+  here: Spot = Spot { x: 0.0, y: 0.0, turned: 0, flips: 0 },
   jumps: List<(Int, Int, Int)> = [],
+  spots: List<Spot> = [],
   ending: Ending = :finished,
+}
+
+fn Model.go(edit self, hands: Int) {
+  @here.x += F64(hands) * F64(@here.turned).to_radians().cos()
+  @here.y += F64(hands) * F64(@here.turned).to_radians().sin()
 }
 
 fn Model.act(edit self, phrases: [Phrase]) {
   for phrase in phrases {
     if @ending != :finished { return }
     match phrase {
-      :sprint(n) => @paces += 3 * n
-      :stroll => @paces = 0
+      :sprint(n) => {
+        @paces += 3 * n
+        @go(3 * 3 * n)
+      }
+      :stroll => @act([:amble(-1), :veer(50)])
+      :amble(paces) => {
+        @paces = 0
+        @go(3 * paces)
+      }
+      :veer(degrees) => @here.turned += degrees
+      :flip => @here.flips += 1
       :plant(n) => {
         paces = min(@paces + 5, 40)
         @jumps.push((@legs, paces, 7 * n))
         @paces = 0
+        @go(3 * 5 + 24)
+        @spots.push(@here)
+        @go(24 + 7 * n)
         if @legs * 150 * paces / (paces + 5) < 3000 + 97 * 7 * n { @ending = :fell }
       }
       :rounds(n, body) => for round in 0..n {
@@ -105,13 +145,35 @@ fn Model.act(edit self, phrases: [Phrase]) {
   }
 }
 
-test "nested repeats match a simple model" (phrases: List<Phrase>) {
-  var model = Model {}
+fn check_against_model(phrases: [Phrase], legs: Legs) {
+  var model = Model { legs }
   model.act(phrases)
-  trip = trip_of(spell(phrases))
+  trip = follow(route.parse(spell(phrases)), legs)
   jumps = trip.plantings.map(planting => planting.jump)
   expect jumps.map(jump => (Int(jump.legs), Int(jump.run_up), Int(jump.climb))) == model.jumps
   expect trip.ending == model.ending
+  for at, spot in model.spots {
+    planting = trip.plantings[at]
+    expect is_near(planting.foot, spot.x, spot.y)
+    expect planting.heading == spot.turned.floor_mod(360)
+    expect planting.is_flipped == (spot.flips % 2 == 1)
+  }
+}
+
+test "nested repeats match a simple model" (phrases: List<Phrase>, legs: Legs) {
+  check_against_model(phrases, 100)
+  check_against_model(phrases, legs)
+}
+
+test "a repeat carries the vaulter's place, run, heading and side into its next round" {
+  body: List<Phrase> = [:sprint(4), :plant(1), :veer(-100), :flip, :amble(-9), :sprint(1)]
+  check_against_model([:veer(7), :rounds(3, [:rounds(3, body), :flip]), :plant(1)], each(100, 61))
+}
+
+test "legs give out just when a repeat would tire them to 0" {
+  legs: Legs = each(0..=100)
+  expect follow(route.parse("repeat 2 []"), legs).ending
+    == if legs <= 2 { :worn_out } else { :finished }
 }
 
 table Token | text: Str {
