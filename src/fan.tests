@@ -52,8 +52,8 @@ fn without_mud(layers: [Layer]) -> [Layer] {
 }
 
 test "a fan of each kind, and its mud, move with the foot, the heading and the flip" {
-  // These are the five grades, a near miss and a bad fall.
-  jump = vault.Jump { legs: 100, run_up: 14, climb: each(0, 72, 77, 80, 83, 84, 100) }
+  // After 14 paces, these are the five grades and two near misses. After 2, most are bad falls.
+  jump = vault.Jump { legs: 100, run_up: each(14, 2), climb: each(0, 72, 77, 80, 83, 84, 100) }
   foot = Point { x: -310.0, y: 47.0 }
   planting = Planting { jump, foot, heading: each(0, 90, 217), is_flipped: each(false, true) }
   plain = draw(planted(jump))
@@ -92,6 +92,42 @@ fn is_stamped(layer: Layer, jump: vault.Jump) -> Bool {
 test "each spoke leans as the pole did at its tick" (any_jump: vault.Jump) {
   jump = each(any_jump, vault.Jump { legs: 100, run_up: 14, climb: each(72, 77, 80, 83, 84) })
   expect draw(planted(jump)).any(layer => is_stamped(layer, jump))
+}
+
+// The prints in README.md's table.
+type Look = spokes | buds | flower | crowned | plumed
+
+// Tells the prints apart by eye: by their petals, their bands of color, and how far they spread.
+fn look_of(jump: vault.Jump) -> Look {
+  all_layers = draw(planted(jump))
+  layers = without_mud(all_layers)
+  shapes = layers.flat_map(layer => layer.shapes)
+  if not shapes.any(shape => shape is :blob(_)) { return :spokes }
+  if not shapes.any(shape => shape is :polygon(corners) and corners.size > 3) { return :buds }
+  heights = anchors(layers).map(point => {
+    point.distance_to(plane.origin) / length(planted(jump), point.x.atan2(-point.y).to_degrees())
+  })
+
+  if heights.any(height => height > 1.5) { return :plumed }
+  if heights.any(height => height > 1.2) { :crowned } else { :flower }
+}
+
+fn spare_and_look(legs: vault.Legs, run_up: vault.RunUp, climb: vault.Climb) -> (Int, Look) {
+  jump = vault.Jump { legs, run_up, climb }
+  (jump.spare(), look_of(jump))
+}
+
+// Both sides of each edge in README.md's table.
+test spare_and_look {
+  97, 13, 64 => (1300, :spokes)
+  100, 5, 33 => (1299, :buds)
+  100, 2, 5  => (800, :buds)
+  99, 27, 90 => (799, :flower)
+  95, 32, 92 => (400, :flower)
+  99, 4, 33  => (399, :crowned)
+  98, 13, 78 => (50, :crowned)
+  96, 9, 64  => (49, :plumed)
+  95, 16, 81 => (0, :plumed)
 }
 
 test "each grade of closeness has more ornament than any safer one" {

@@ -17,6 +17,16 @@ test "a dry trip's note names its closest jump" {
   expect summary(trip_of("run 3")) == "No jumps, so no marks."
 }
 
+test "each grade is named as README.md names it" {
+  expect [0, 72, 77, 80, 83].map(climb => outcome(Jump { legs: 100, run_up: 14, climb })) == [
+    "crossed with ease, with 8052 momentum to spare",
+    "crossed briskly, with 1068 momentum to spare",
+    "crossed with care, with 583 momentum to spare",
+    "crossed narrowly, with 292 momentum to spare",
+    "crossed by a whisker, with 1 momentum to spare",
+  ]
+}
+
 test "each jump has a line" {
   expect jump_lines(trip_of("run 10 plant plant climb 1")) == [
     "jump 1: legs 100, run 10, climb 0, 5 spokes: crossed with ease, with 7000 momentum to spare",

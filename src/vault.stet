@@ -115,6 +115,25 @@ pub table closeness(spare: Int) -> Closeness {
   else       => :whisker
 }
 
+// Proofs of the numbers that README.md gives. They're written out, and don't use the constants
+// above, so that a change to one of those is noticed.
+
+pub proof fn jump_is_as_documented(jump: Jump) {
+  claim jump.momentum() == jump.legs * 150 * jump.run_up / (jump.run_up + 5)
+  claim jump.cost() == 3000 + 97 * jump.climb
+  claim jump.spare() == jump.momentum() - jump.cost()
+  claim jump.crosses() == (jump.momentum() >= jump.cost())
+  claim jump.distance() == 24 + 24 + jump.climb
+}
+
+pub proof fn grades_are_as_documented(spare: Size) {
+  claim (closeness(spare) == :easy) == (spare >= 1300)
+  claim (closeness(spare) == :brisk) == (800 <= spare <= 1299)
+  claim (closeness(spare) == :close) == (400 <= spare <= 799)
+  claim (closeness(spare) == :narrow) == (50 <= spare <= 399)
+  claim (closeness(spare) == :whisker) == (spare <= 49)
+}
+
 // Proofs about pairs of jumps
 
 pub proof fn climbing_goes_farther_and_costs_momentum(low: Jump, high: Jump) {
