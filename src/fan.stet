@@ -192,7 +192,7 @@ fn Fan.draw_plumes(edit self, ribs: [Rib]) {
 fn Fan.draw_fall(edit self, ribs: [Rib]) {
   jump = @planting.jump
   @layers.append(mud.draw(@at(62.0, 0.8), @hands(85.0), seed: jump.spare()))
-  if degrees(jump.crest()) > -30.0 { @draw_solid(ribs) } else { @draw_bare(ribs) }
+  if degrees(jump.crest()) >= -30.0 { @draw_solid(ribs) } else { @draw_bare(ribs) }
 }
 
 pub fn draw(planting: Planting) -> List<Layer> {

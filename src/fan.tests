@@ -156,3 +156,17 @@ test "every fall has a great blot of mud, and no crossing has any" (jump: vault.
   expect blots.size == if jump.crosses() { 0 } else { 1 }
   if plane.bounds(ink.extremes(blots)) is some(box) { expect box.width() > 1.5 * F64(jump.reach()) }
 }
+
+fn crest_and_look(legs: vault.Legs, run_up: vault.RunUp, climb: vault.Climb) -> (Int, Look) {
+  jump = vault.Jump { legs, run_up, climb }
+  (jump.crest(), look_of(jump))
+}
+
+// A fall keeps its solid colors up to 30° from upright, and no farther.
+test crest_and_look {
+  100, 14, 84 => (-742, :crowned)
+  98, 14, 99  => (-2999, :crowned)
+  92, 17, 97  => (-3000, :crowned)
+  99, 7, 73   => (-3001, :spokes)
+  100, 0, 0   => (-8000, :spokes)
+}
