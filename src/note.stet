@@ -17,19 +17,36 @@ fn advice(jump: Jump) -> Text {
   "Climb {climb} would have crossed."
 }
 
+// Which jump the note is about.
+fn closest_jump(made: Trip) -> Size? {
+  claim (result is none) == made.plantings.is_empty()
+
+  // No jump had less to spare, and each earlier one had more.
+  claim if result is some(chosen) {
+    chosen < made.plantings.size and every at, other in made.plantings {
+      spare = made.plantings[chosen].jump.spare()
+      if at < chosen { other.jump.spare() > spare } else { other.jump.spare() >= spare }
+    }
+  }
+
+  // So a fall is never passed off as a dry trip, nor a dry trip as a fall.
+  claim (made.ending == :fell)
+    == (result is some(chosen) and not made.plantings[chosen].jump.crosses())
+
+  made.plantings.find_min_by(planting => planting.jump.spare())
+}
+
 // The note that's printed on the cloth's edge.
 pub fn summary(made: Trip) -> Text {
-  jumps = made.plantings.map(planting => planting.jump)
   ending = if made.ending is :worn_out { " Then the legs gave out." } else { "" }
-
-  // A fall has the least to spare of all, so it's the one that is found here.
-  closest = jumps.find_min_by(jump => jump.spare()) else return "No jumps, so no marks.{ending}"
-  jump = jumps[closest]
+  closest = closest_jump(made) else return "No jumps, so no marks.{ending}"
+  jump = made.plantings[closest].jump
   if not jump.crosses() {
     return "Mud! Jump {closest + 1} {outcome(jump)}. {advice(jump)}"
   }
 
-  "Dry after {jumps.size.with_noun("jump", "jumps")}. Jump {closest + 1} {outcome(jump)}.{ending}"
+  jumps = made.plantings.size.with_noun("jump", "jumps")
+  "Dry after {jumps}. Jump {closest + 1} {outcome(jump)}.{ending}"
 }
 
 // A line for each jump, for someone who is tuning a route.

@@ -1,3 +1,4 @@
+import ./reader
 import ./route
 
 fn trip_of(source: Str) -> Trip { trip.follow(route.parse(source), 100) }
@@ -15,6 +16,35 @@ test "a dry trip's note names its closest jump" {
   expect summary(trip_of("run 10 plant repeat 99 []"))
     == "Dry after 1 jump. Jump 1 crossed with ease, with 7000 momentum to spare. Then the legs gave out."
   expect summary(trip_of("run 3")) == "No jumps, so no marks."
+}
+
+test "of jumps that tie for closest, the note names the first" {
+  expect summary(trip_of("run 10 plant " + "run 10 plant climb 72 ".repeat(3)))
+    == "Dry after 4 jumps. Jump 2 crossed by a whisker, with 16 momentum to spare."
+}
+
+test "legs can give out before any jump" {
+  expect summary(trip_of("repeat 99 [] plant")) == "No jumps, so no marks. Then the legs gave out."
+}
+
+test "a fall's note has its true numbers, and advice that works" (jump: Jump) {
+  momentum = jump.legs * 150 * jump.run_up / (jump.run_up + 5)
+  needed = 3000 + 97 * jump.climb
+  run_up: route.Step = if jump.run_up == 0 { :walk(1) } else { :run(jump.run_up) }
+  words = summary(trip.follow([run_up, :jump(jump.climb)], jump.legs))
+  expect words.starts_with("Mud! Jump 1 stalled ") == (momentum < needed)
+  if momentum >= needed { return }
+
+  // The note rounds the angle to a tenth.
+  angle = reader.between(words, "stalled ", "°").to_float() else panic("the angle is a number")
+  expect (angle - 80.0 * (F64(needed - momentum) / F64(needed)).sqrt()).abs() < 0.061
+  tip = if momentum < 3000 {
+    "Even with no climb, it needed more speed."
+  } else {
+    "Climb {(momentum - 3000) / 97} would have crossed."
+  }
+
+  expect words.ends_with(" with {momentum} of the {needed} momentum it needed. {tip}")
 }
 
 test "each grade is named as README.md names it" {
