@@ -144,3 +144,20 @@ test "the note is in indigo on the pale selvedge, below the pattern" {
   expect edge.starts_with(`<rect y="1200.0" width="1800.0" height="56.0" fill="#fbf0d5"/>`)
   expect edge.contains(`<text x="24" y="1236.0" fill="#1b1c5e">Mud! Jump 1 `)
 }
+
+test "wax and indigo are in register, and each other color slips slightly, its own way" {
+  svg = print(trip_of("run 14 plant climb 83 run 14 plant climb 84"))
+  slips = reader.slips(svg)
+  var slip_of = Map<Ink, Point>()
+  for at, layer in reader.layers(svg) {
+    expect slip_of.get_or_insert(layer.ink, slips[at]) == slips[at]
+  }
+
+  expect slip_of.size == Ink.all.size
+  for dye, slip in slip_of {
+    hands = slip.distance_to(plane.origin)
+    expect if dye is :wax | :indigo { hands == 0.0 } else { 0.4 < hands < 1.5 }
+  }
+
+  expect slip_of[:ochre].distance_to(slip_of[:pink]) > 0.4
+}

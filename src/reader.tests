@@ -14,7 +14,7 @@ pub fn between(text: Str, open: Str, close: Str) -> Str {
 
 fn number(text: Str) -> F64 { text.to_float() else panic("{text} isn't a number") }
 
-fn point(text: Str) -> Point {
+pub fn point(text: Str) -> Point {
   (x, some(y)) = text.cut(',') else panic("{text} isn't a point")
   Point { x: number(x), y: number(y) }
 }
@@ -49,6 +49,11 @@ fn layer(path: Str) -> Layer {
 
 // The route's marks, in the order that they're printed, without their slips.
 pub fn layers(svg: Str) -> List<Layer> { route_paths(svg).map(path => layer(path)) }
+
+// How far each of those layers is printed from where it was drawn.
+pub fn slips(svg: Str) -> List<Point> {
+  route_paths(svg).map(path => point(between(path, " transform='translate(", ")'")))
+}
 
 pub fn repeats(svg: Str) -> List<Repeat> {
   svg.lines().filter(line => line.starts_with("<use href='#route' transform='")).map(line => {
