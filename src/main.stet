@@ -20,24 +20,35 @@ Options is cli.Cli { file as "FILE", out as "-o --out SVG", legs as "--legs N" }
 
 type Failure = bad_route(route.Mistake) | unreadable(Text) | would_overwrite | unwritable(Text)
 
-fn read_route(file: Path?) -> List<route.Step> {
-  bytes = io.reader_or_stdin(file).read_all() catch e { fail Failure.unreadable("{e}") }
-  source = bytes.utf8() else fail Failure.unreadable("the route isn't UTF-8 text")
-  route.parse(source) catch mistake { fail Failure.bad_route(mistake) }
+// A route as it was read. `stat` identifies its file, even one that's redirected to standard input.
+data Source { bytes: List<u8>, stat: io.Stat? }
+
+fn read_source(file: Path?) -> Source {
+  if file is some(path) {
+    return Source { bytes: io.reader(path).read_all(), stat: io.stat(path) }
+  }
+
+  redirected = io.open_stdin() else return Source { bytes: io.read_stdin(), stat: none }
+  Source { bytes: redirected.read_all(), stat: redirected.stat() }
+}
+
+fn read_route(bytes: [u8]) -> List<route.Step> {
+  text = bytes.utf8() else fail Failure.unreadable("the route isn't UTF-8 text")
+  route.parse(text) catch mistake { fail Failure.bad_route(mistake) }
 }
 
 fn path_of(file: cli.FileOrDash?) -> Path? { (try file).path() }
 
-fn refuse_to_overwrite(file: Path, out: Path) {
-  is_same = io.is_same_file(file, out) catch e { fail Failure.unwritable("{e}") }
-  if is_same { fail Failure.would_overwrite }
+fn refuse_to_overwrite(source: io.Stat, out: Path) {
+  target = io.stat(out) catch e { fail Failure.unwritable("{e}") }
+  if target is some(existing) and existing.is_same_file(source) { fail Failure.would_overwrite }
 }
 
 fn run(options: Options) {
-  file = path_of(options.file)
+  source = read_source(path_of(options.file)) catch e { fail Failure.unreadable("{e}") }
   out = path_of(options.out)
-  made = trip.follow(read_route(file), options.legs)
-  if file is some(source) and out is some(target) { refuse_to_overwrite(source, target) }
+  made = trip.follow(read_route(source.bytes), options.legs)
+  if source.stat is some(stat) and out is some(target) { refuse_to_overwrite(stat, target) }
   svg = cloth.print(made)
   io.save_or_print(out, add => add(svg)) catch e { fail Failure.unwritable("{e}") }
   if options.jumps {

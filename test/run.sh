@@ -11,6 +11,30 @@ python3 -c 'import xml.dom.minidom as dom; dom.parse("cloth.svg")'
 "$PROGRAM" fall.vault --out again.svg 2> note
 cmp cloth.svg again.svg
 
+# The cloth never overwrites its route, by any name, or when the route is on standard input.
+cp fall.vault kept.vault
+ln fall.vault hard.vault
+ln -s fall.vault soft.vault
+refused() {
+  code=0
+  "$PROGRAM" "$@" 2> note || code=$?
+  test "$code" -eq 2
+  grep -qx 'canal: the cloth would overwrite its own route' note
+  cmp fall.vault kept.vault
+}
+refused fall.vault --out hard.vault
+refused fall.vault --out soft.vault
+refused soft.vault --out fall.vault
+refused --out fall.vault < fall.vault
+refused - --out soft.vault < fall.vault
+
+# Any other file may be overwritten, whether the route is redirected or piped.
+"$PROGRAM" --out kept.vault < fall.vault 2> note
+cmp cloth.svg kept.vault
+echo old > piped.svg
+cat fall.vault | "$PROGRAM" --out piped.svg 2> note
+cmp cloth.svg piped.svg
+
 # A long route, with 2,000 of the richest fans.
 yes 'run 14 plant climb 83 turn 7' | head -n 2000 > long.vault
 "$PROGRAM" long.vault --out long.svg 2> note
