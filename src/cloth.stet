@@ -3,6 +3,7 @@ import markup
 import ./fan
 import ./ink { Ink, Layer, number, pair }
 import ./layout
+import ./mud
 import ./note
 import ./trip { Trip }
 import ./wax
@@ -10,6 +11,20 @@ import ./wax
 const width = 1800.0
 const height = 1200.0  // of the printed part, above the selvedge
 const selvedge_height = 56.0
+
+// All that a trip leaves on the cloth.
+fn marks(made: Trip) -> List<Layer> {
+  claim mud.has_mud(result) == (made.ending == :fell)
+  claim every planting in made.plantings {
+    every layer in fan.draw(planting) {
+      any mark in result { identical(mark, layer) }
+    }
+  }
+
+  claim if made.plantings.is_empty() { result.is_empty() }
+
+  made.plantings.flat_map(planting => fan.draw(planting))
+}
 
 fn pattern(layers: [Layer]) -> Html {
   repeat = layout.arrange(ink.extremes(layers), width, height) else return ""
@@ -35,7 +50,6 @@ fn selvedge(words: Str) -> Html {
 }
 
 pub fn print(made: Trip) -> Text {
-  layers = made.plantings.flat_map(planting => fan.draw(planting))
   words = note.summary(made)
   svg: Html = """
     <svg xmlns="http://www.w3.org/2000/svg" viewBox="0 0 {width} {height + selvedge_height}">
@@ -43,7 +57,7 @@ pub fn print(made: Trip) -> Text {
     <rect width="{number(width)}" height="{number(height)}" fill="{Ink.indigo.color}"/>
     <svg width="{number(width)}" height="{number(height)}">
     {wax.ripples(width, height)}
-    {pattern(layers)}
+    {pattern(marks(made))}
     {wax.crackle(width, height)}
     </svg>
     {selvedge(words)}

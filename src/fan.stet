@@ -57,15 +57,19 @@ fn alternate(ribs: [Rib], first: Int) -> List<Rib> {
   chosen
 }
 
+// Mud means a fall, so a fan is never printed in it.
+type Dye = Ink where it != :mud
+
 // A fan, as it's built up a layer at a time. Widths and radii are in hundredths of the reach.
 type Fan { planting: Planting, ribs: List<Rib>, layers: List<Layer> = [] }
+  claim every layer in @layers { layer.ink != :mud }
 
 fn Fan.at(self, angle: F64, height: F64) -> Point { place(@planting, angle, height) }
 
 fn Fan.hands(self, size: F64) -> F64 { size * F64(@planting.jump.reach()) / 100.0 }
 
 // Stamps the pole at each tick, tapering toward its foot.
-fn Fan.spokes(edit self, ink: Ink, high: F64, width: F64) {
+fn Fan.spokes(edit self, ink: Dye, high: F64, width: F64) {
   shapes = @ribs.map(rib => {
     half = min((width / 200.0).to_degrees(), rib.room * 0.2)
     Shape.polygon([@planting.foot, @at(rib.angle - half, high), @at(rib.angle + half, high)])
@@ -75,7 +79,7 @@ fn Fan.spokes(edit self, ink: Ink, high: F64, width: F64) {
 }
 
 // `fullness` is the share of its room that each petal fills.
-fn Fan.petals(edit self, ink: Ink, ribs: [Rib], low: F64, high: F64, fullness: F64) {
+fn Fan.petals(edit self, ink: Dye, ribs: [Rib], low: F64, high: F64, fullness: F64) {
   shoulder = low + 0.72 * (high - low)
   shapes = ribs.map(rib => {
     half = 0.55 * rib.room * fullness
@@ -96,13 +100,13 @@ fn Fan.petals(edit self, ink: Ink, ribs: [Rib], low: F64, high: F64, fullness: F
   @layers.push(Layer { ink, shapes })
 }
 
-fn Fan.beads(edit self, ink: Ink, ribs: [Rib], height: F64, radius: F64) {
+fn Fan.beads(edit self, ink: Dye, ribs: [Rib], height: F64, radius: F64) {
   shapes = ribs.map(rib => Shape.dot(@at(rib.angle, height), @hands(radius)))
   @layers.push(Layer { ink, shapes })
 }
 
 // An arc of color from the first stamp to the last.
-fn Fan.band(edit self, ink: Ink, low: F64, high: F64) {
+fn Fan.band(edit self, ink: Dye, low: F64, high: F64) {
   first = @ribs[0].angle - 1.0
   span = @ribs[@ribs.size - 1].angle + 1.0 - first
   angles = List.filled_by(33, at => first + span * F64(at) / 32.0)
@@ -111,7 +115,7 @@ fn Fan.band(edit self, ink: Ink, low: F64, high: F64) {
 }
 
 // Rings around the pole's foot, from the outside in.
-fn Fan.hub(edit self, inks: [Ink], radius: F64) {
+fn Fan.hub(edit self, inks: [Dye], radius: F64) {
   for at, ink in inks {
     share = 1.0 - F64(at) / (F64(inks.size) + 0.3)
     @layers.push(Layer { ink, shapes: [:dot(@planting.foot, @hands(radius * share))] })
@@ -187,15 +191,19 @@ fn Fan.draw_plumes(edit self, ribs: [Rib]) {
   @beads(:indigo, plumes, 1.38, 3.2)
 }
 
-// The fan breaks off where the pole stalled, and the mud lies where the rest would have been. A
-// near miss keeps its solid colors.
+// The fan breaks off where the pole stalled. A near miss keeps its solid colors.
 fn Fan.draw_fall(edit self, ribs: [Rib]) {
-  jump = @planting.jump
-  @layers.append(mud.draw(@at(62.0, 0.8), @hands(85.0), seed: jump.spare()))
-  if degrees(jump.crest()) >= -30.0 { @draw_solid(ribs) } else { @draw_bare(ribs) }
+  if degrees(@planting.jump.crest()) >= -30.0 { @draw_solid(ribs) } else { @draw_bare(ribs) }
+}
+
+// The mud lies where the rest of the fan would have been.
+fn Fan.blot(self) -> List<Layer> {
+  mud.draw(@at(62.0, 0.8), @hands(85.0), seed: @planting.jump.spare())
 }
 
 pub fn draw(planting: Planting) -> List<Layer> {
+  claim mud.has_mud(result) == not planting.jump.crosses()
+
   jump = planting.jump
   ribs = ribs_at(jump.stamps().map(angle => degrees(angle)))
   var fan = Fan { planting, ribs }
@@ -211,5 +219,5 @@ pub fn draw(planting: Planting) -> List<Layer> {
     }
   }
 
-  fan.layers
+  if jump.crosses() { fan.layers } else { fan.blot() + fan.layers }
 }

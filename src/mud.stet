@@ -41,8 +41,15 @@ fn bubbles(ink: Ink, center: Point, distance: F64, radius: F64, count: Size) -> 
   Layer { ink, shapes }
 }
 
+// Whether anything is printed in mud.
+pub spec fn has_mud(layers: [Layer]) -> Bool {
+  any layer in layers { layer.ink == :mud and layer.shapes.size > 0 }
+}
+
 // The same seed makes the same splash.
 pub fn draw(center: Point, radius: F64, seed: Int) -> List<Layer> {
+  claim has_mud(result)
+
   var rng = random.new(seed), splash = List<Lobe>(), layers = List<Layer>()
   for at in 0..lobes {
     heading = 360.0 * (F64(at) + 0.25 * rng.float()) / F64(lobes)
