@@ -97,10 +97,24 @@ fn read_step(edit words: Deque<Word>, verb: Word) -> Step {
   }
 }
 
-// In the steps that this returns, each `repeat` has its `again`.
+// How many repeats are still open after these steps.
+pub spec fn depth(steps: [Step]) -> Int {
+  steps.count(step => step is :repeat(_)) - steps.count(step => step is :again)
+}
+
+// Each `repeat` has its `again`, and no `again` comes before its `repeat`.
+pub spec fn is_paired(steps: [Step]) -> Bool {
+  depth(steps) == 0 and every end in 0..=steps.size { depth(steps[..end]) >= 0 }
+}
+
 pub fn parse(source: Str) -> List<Step> {
+  claim if succeeds { is_paired(result) }
+
   var words = split_words(source), steps = List<Step>(), open_repeats = List<Word>()
   while words.pop_front() is some(verb) {
+    invariant open_repeats.size == depth(steps)
+    invariant every end in 0..=steps.size { depth(steps[..end]) >= 0 }
+
     step = read_step(edit words, verb)
     if step is :repeat(_) { open_repeats.push(verb) }
     if step is :again and open_repeats.pop() is none {

@@ -48,7 +48,9 @@ fn Vaulter.jump(edit self, climb: vault.Climb) -> Planting {
 data Loop { body: Size, rounds_left: route.Rounds }
 
 pub fn follow(steps: [Step], legs: Legs) -> Trip {
+  proved require route.is_paired(steps)
   claim terminates
+  claim never panics
   claim every at in 0..result.plantings.size - 1 {
     result.plantings[at].jump.legs >= result.plantings[at + 1].jump.legs
   }
@@ -56,6 +58,10 @@ pub fn follow(steps: [Step], legs: Legs) -> Trip {
   var vaulter = Vaulter { legs }, plantings = List<Planting>(), loops = List<Loop>(), at: Size = 0
   while at < steps.size {
     decreases (vaulter.legs, steps.size - at)
+    invariant loops.size == route.depth(steps[..at])
+    invariant every outer, open in loops {
+      open.body <= steps.size and route.depth(steps[..open.body]) == outer + 1
+    }
 
     step = steps[at]
     at += 1
@@ -71,7 +77,7 @@ pub fn follow(steps: [Step], legs: Legs) -> Trip {
       }
       :repeat(rounds) => loops.push(Loop { body: at, rounds_left: rounds })
       :again => {
-        current = loops.pop() else panic("the parser pairs each `again` with a `repeat`")
+        current = loops.pop() else panic("each `again` has its `repeat`")
         if current.rounds_left == 1 { continue }
 
         // This is what ends a huge repeat that has no jump in it.
