@@ -49,7 +49,8 @@ fn selvedge(words: Str) -> Html {
     """
 }
 
-pub fn print(made: Trip) -> Text {
+// It uses no clock or chance, so the same trip always prints the same cloth.
+pub fn print(made: Trip) -> Text uses nothing {
   words = note.summary(made)
   svg: Html = """
     <svg xmlns="http://www.w3.org/2000/svg" viewBox="0 0 {width} {height + selvedge_height}">

@@ -37,6 +37,16 @@ test "weaker legs turn a whisker into a fall, which isn't an error" with scenari
   })
 }
 
+test "the command prints a trip's whole cloth, and its note" with scenarios {
+  source = "turn 30 repeat 4 [ run 10 plant climb 60 flip ]"
+  legs: vault.Legs = each(100, 90, 0)
+  made = trip.follow(route.parse(source), legs)
+  with_tool(() => {
+    expect run_command("--legs {legs}", input: source)
+      == CommandResult { stdout: cloth.print(made), stderr: note.summary(made) + "\n" }
+  })
+}
+
 test "bad input is refused, and nothing is printed" with scenarios {
   with_tool(() => {
     expect run_command("", input: "run 9\n]")

@@ -47,13 +47,17 @@ fn Vaulter.jump(edit self, climb: vault.Climb) -> Planting {
 // A repeat that's under way.
 data Loop { body: Size, rounds_left: route.Rounds }
 
-pub fn follow(steps: [Step], legs: Legs) -> Trip {
+// It uses no clock or chance, so the same route on the same legs always makes the same trip.
+pub fn follow(steps: [Step], legs: Legs) -> Trip uses nothing {
   proved require route.is_paired(steps)
   claim terminates
   claim never panics
   claim every at in 0..result.plantings.size - 1 {
     result.plantings[at].jump.legs >= result.plantings[at + 1].jump.legs
   }
+
+  // Only a `plant` leaves anything to print.
+  claim every planting in result.plantings { steps.has(:jump(planting.jump.climb)) }
 
   var vaulter = Vaulter { legs }, plantings = List<Planting>(), loops = List<Loop>(), at: Size = 0
   while at < steps.size {
