@@ -70,6 +70,13 @@ pub fn Jump.best_climb(self) -> Climb? {
 
 // The pole's angle at each tick, from the near bank to the far one, or to where it stalls.
 pub fn Jump.stamps(self) -> List<Angle> {
+  claim result.first() == -lean
+  claim every at in 1..result.size { result[at - 1] < result[at] }
+
+  // A crossing ends well past upright. A fall ends within 1.3° of the stall that its note gives.
+  claim result.last() is some(last)
+    and if @crosses() { last > 4400 } else { @crest() - 130 <= last <= @crest() }
+
   if @crosses() {
     sweep(spare: @spare(), crest: 0, end: lean)
   } else {
@@ -80,6 +87,9 @@ pub fn Jump.stamps(self) -> List<Angle> {
 fn sweep(spare: Size, crest: Angle, end: Angle) -> List<Angle> {
   claim terminates
   claim result.size == ticks_left(spare, crest, -lean, end)
+  claim result.first() == -lean
+  claim every at in 1..result.size { result[at - 1] < result[at] }
+  claim result.last() is some(last) and last <= end < last + tick(spare, crest, last)
 
   var stamps = List<Angle>(), angle: Int = -lean
   while angle <= end {
