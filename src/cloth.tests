@@ -97,6 +97,7 @@ fn check_cloth(made: Trip) {
   check_marks(made, svg)
   check_repeats(svg)
   expect svg.contains(">{note.summary(made)}</text>")
+  expect svg.contains("<title>{note.summary(made)}</title>")
 }
 
 test "the cloth repeats every jump of a trip, with mud just if it fell" (hops: Hops) {
@@ -160,4 +161,15 @@ test "wax and indigo are in register, and each other color slips slightly, its o
   }
 
   expect slip_of[:ochre].distance_to(slip_of[:pink]) > 0.4
+}
+
+fn red_green_blue(dye: Ink) -> List<Int> {
+  dye.color.bytes[1..].chunks(2).map(digits => digits.parse_digits(16) else panic("it's hex"))
+}
+
+test "the inks are indigo, ochre and hot pink, and the mud is brown" {
+  expect red_green_blue(:indigo) is [r, g, b] and max(r, g) < 60 and 80 < b < 150
+  expect red_green_blue(:ochre) is [r, g, b] and r > 200 and 110 < g < 180 and b < 60
+  expect red_green_blue(:pink) is [r, g, b] and r > 240 and g < 110 and 110 < b < 190
+  expect red_green_blue(:mud) is [r, g, b] and 70 < r < 140 and r > g > b
 }

@@ -157,6 +157,26 @@ test "every fall has a great blot of mud, and no crossing has any" (jump: vault.
   if plane.bounds(ink.extremes(blots)) is some(box) { expect box.width() > 1.5 * F64(jump.reach()) }
 }
 
+test "the mud is one great blot, in the canal ahead of the pole" (jump: vault.Jump) {
+  if jump.crosses() { return }
+  reach = 24.0 + F64(jump.climb)
+  layers = draw(planted(jump))
+  center = mud_center(layers)
+  expect center.x > 0.5 * reach and center.distance_to(plane.origin) < reach
+  blot = layers.first_where(layer => layer.ink == :mud) else panic("there's no mud")
+  expect blot.shapes.any(shape => shape is :blob(corners) and area(corners) > reach * reach)
+}
+
+fn area(corners: [Point]) -> F64 {
+  var twice = 0.0
+  for at, corner in corners {
+    next = corners[(at + 1) % corners.size]
+    twice += corner.x * next.y - next.x * corner.y
+  }
+
+  twice.abs() / 2.0
+}
+
 fn crest_and_look(legs: vault.Legs, run_up: vault.RunUp, climb: vault.Climb) -> (Int, Look) {
   jump = vault.Jump { legs, run_up, climb }
   (jump.crest(), look_of(jump))

@@ -74,3 +74,9 @@ test "a layer is one path, moved by its ink's slip" {
   expect Shape.polygon(corners).path() == "M0.0,0.0 4.0,0.0 0.0,2.0Z"
   expect Shape.blob(corners).path() == "M0.0,1.0Q 0.0,0.0 2.0,0.0 4.0,0.0 2.0,1.0 0.0,2.0 0.0,1.0Z"
 }
+
+test "a dot reaches its radius in every direction" {
+  dot = Layer { ink: :wax, shapes: [:dot(Point { x: 10.0, y: 20.0 }, 3.0)] }
+  expect plane.bounds(extremes([dot]))
+    == plane.Bounds { left: 7.0, top: 17.0, right: 13.0, bottom: 23.0 }
+}

@@ -24,4 +24,23 @@ test "a motif of any shape is repeated, and shows whole at least once" {
   })
 }
 
+test "no repeat that would show at the cloth's edge is left out" {
+  size = Point { x: each(40.0, 130.0, 900.0), y: each(40.0, 130.0, 900.0) }
+  layout = arrange([plane.origin, size], 1800.0, 1200.0) else panic("there's a motif")
+  places = layout.places
+
+  // The repeats form a lattice, so one more step from a repeat through another lands on a third.
+  for from in places {
+    for through in places {
+      next = Point { x: 2.0 * through.x - from.x, y: 2.0 * through.y - from.y }
+      if -size.x * layout.scale < next.x - 0.1
+          and next.x + 0.1 < 1800.0
+          and -size.y * layout.scale < next.y - 0.1
+          and next.y + 0.1 < 1200.0 {
+        expect places.any(place => place.distance_to(next) < 0.001)
+      }
+    }
+  }
+}
+
 expect arrange([], 1800.0, 1200.0) is none

@@ -12,7 +12,7 @@ pub fn between(text: Str, open: Str, close: Str) -> Str {
   inside
 }
 
-fn number(text: Str) -> F64 { text.to_float() else panic("{text} isn't a number") }
+pub fn number(text: Str) -> F64 { text.to_float() else panic("{text} isn't a number") }
 
 pub fn point(text: Str) -> Point {
   (x, some(y)) = text.cut(',') else panic("{text} isn't a point")

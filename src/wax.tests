@@ -21,6 +21,15 @@ test "cracks and crumbs reach every part of the cloth" {
   }
 }
 
+test "no part of the crackle is too faint to see" {
+  for line in crackle(1800.0, 1200.0).text().lines().filter(line => line.contains("<path ")) {
+    expect reader.number(reader.between(line, "opacity='", "'")) > 0.3
+    if line.contains("fill='none'") {
+      expect reader.number(reader.between(line, "stroke-width='", "'")) > 0.5
+    }
+  }
+}
+
 test "ripples run from edge to edge, all the way down" {
   svg = ripples(1800.0, 1200.0).text()
   rows = reader.between(svg, `id="ripples" d="M`, `"`).split('M').list()
