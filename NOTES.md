@@ -4,6 +4,10 @@
 - **Does the route go on after a fall?** The spec doesn't say. Here it ends in the mud, and the cloth
   shows all that was stamped until then.
 - **Is a fall a failure of the command?** Here it isn't: the cloth is printed, and the exit code is 0.
+- **Does "richer" count every petal?** Here it means no fewer spokes, and more ornament at each
+  closer grade. Within the two closest grades, the crown sits on spokes that are far enough apart,
+  so a closer fan can have up to 9 fewer shapes, of about 300, than a slightly safer one (110 to
+  spare against 115). A crown with a fixed count would end that, and would change every solid fan.
 
 ## Rules that must always hold
 1. The same jump with the same strength always ends the same way, wherever it comes in a route.
@@ -21,5 +25,7 @@
   the same for every route.
 - A dry trip's note names its closest jump, or the first of them if there's a tie.
 - The cloth is always the same size. The route is scaled to fit, and shows whole in the middle.
-- A fall that stalls within 30° of upright keeps its solid colors. A worse one leaves bare spokes.
-- `--out` refuses to overwrite the route's own file.
+- A fall that stalls within 30° of upright, or at exactly 30°, keeps its solid colors. A worse one
+  leaves bare spokes.
+- `--out` refuses to overwrite the route's own file, by any name, and even if it's redirected to
+  standard input. It can't tell where a pipe's route came from.

@@ -151,6 +151,34 @@ test "each grade of closeness has more ornament than any safer one" {
   }
 }
 
+// One jump for each amount that a crossing can have to spare, from the safest to the closest.
+fn every_crossing() -> List<vault.Jump> {
+  var by_spare = Map<Int, vault.Jump>()
+  for legs in 0..=100 {
+    for run_up in 0..=40 {
+      for climb in 0..=100 {
+        jump = vault.Jump { legs, run_up, climb }
+        if jump.crosses() { by_spare[jump.spare()] = jump }
+      }
+    }
+  }
+
+  by_spare.values().sorted_by(jump => -jump.spare())
+}
+
+// A solid fan's crown sits on some of its spokes. As they shift, it can lose a bead and two petals
+// of four shapes each. That's an open question in NOTES.md.
+test "a closer fan has no fewer shapes than any safer one, but for a little of its crown" {
+  var most = 0, grade = vault.Closeness.easy
+  for jump in every_crossing() {
+    shapes = draw(planted(jump)).sum(layer => layer.shapes.size)
+    if vault.closeness(jump.spare()) != grade { expect shapes > most }
+    expect shapes >= if jump.spare() >= 400 { most } else { most - 9 }
+    grade = vault.closeness(jump.spare())
+    most = max(most, shapes)
+  }
+}
+
 test "every fall has a great blot of mud, and no crossing has any" (jump: vault.Jump) {
   blots = draw(planted(jump)).filter(layer => layer.ink == :mud)
   expect blots.size == if jump.crosses() { 0 } else { 1 }
