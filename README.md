@@ -56,16 +56,34 @@ What's left over decides the print.
 
 ## What's proved and what's tested
 Proved, for every jump and route:
+- A jump's momentum, its cost, its length and its grade are as given above, and it crosses just when
+  it has the momentum that it needs.
 - A closer crossing never has fewer ticks in its swing than a safer one, nor a safer grade.
 - A higher climb makes a longer jump, with less to spare. No fall is rescued by a higher climb, a
   shorter run or weaker legs.
+- The pole only swings forward. A crossing's last tick is well past upright, and a fall's is within
+  1.3° of where it stalls.
 - A fall stalls short of upright, and the best climb that's worked out for it is the highest that crosses.
-- Following a route comes to an end, legs never get stronger along it, and no jump comes after a fall.
+- Any route that's accepted has a `]` for each `repeat`, and following it comes to an end without a
+  crash. Legs never get stronger along it, no jump comes after a fall, and each jump has the climb
+  of some `plant` in the route.
+- The jump that's picked for the note is the closest, or the first of them in a tie. It's a fall just
+  when the trip fell.
+- The marks that are gathered for the cloth include every jump's fan, and have mud just when the trip
+  fell. A trip with no jumps has none.
 
-How a jump ends is worked out in whole numbers from its legs, run and climb alone, with no clock or
-chance. That it ends the same way wherever it's made is tested.
+The compiler also checks that following a route and printing its cloth use no clock or chance.
 
-Only tested: reading a route, how much the legs tire, where each jump lands, the words of the note,
-and all of the drawing, including that each tick is stamped, that closer grades have more ornament,
-that only jumps leave marks, and that a fall prints with its mud and its note. That each `]` has its
-`repeat` is also checked as the route is followed.
+The proofs stop before the page. They don't say where a mark is or what it looks like, that it
+reaches the SVG, or that the drawing can't crash. These are only tested:
+- **Reading a route,** including which routes are accepted, and the messages for the others.
+- **The trip,** against a simple model: each jump's legs, run, place, heading and side, and that a
+  jump ends the same way wherever it's made.
+- **The fans:** a spoke at each tick's angle, turned and flipped with the vaulter, the print on each
+  side of each grade's edge and of a fall's 30°, and the size and place of the mud. Each grade has
+  more ornament than any safer one, for every amount that a jump can have to spare. NOTES.md has a
+  question about ornament within a grade.
+- **The finished cloth,** which is read back from its SVG: every shape of every jump, a fall's mud,
+  the note, the repeats, the colors and their slips, the ripples and the crackle. No test renders it.
+- **The note's words and numbers.**
+- **The command:** its output, its exit codes, and that it won't overwrite its route.
