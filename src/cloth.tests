@@ -122,6 +122,17 @@ test "so does the cloth of an extreme trip" {
   )
 }
 
+// How far the mud spreads on the finished cloth, which is 1800 wide.
+fn mud_width(svg: Str) -> F64 {
+  blots = reader.layers(svg).filter(layer => layer.ink == :mud)
+  box = plane.bounds(ink.extremes(blots)) else panic("there's no mud")
+  box.width() * reader.repeats(svg)[0].scale
+}
+
+test "a fall at the end of a long route is big enough to see" {
+  expect mud_width(print(trip_of("repeat 30 [ run 1000 plant climb 10 ] plant"))) > 40.0
+}
+
 test "a jump that follows a fall isn't printed" {
   expect print(trip_of("run 9 plant plant run 40 plant")) == print(trip_of("run 9 plant plant"))
 }
