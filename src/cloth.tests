@@ -133,6 +133,26 @@ test "a fall at the end of a long route is big enough to see" {
   expect mud_width(print(trip_of("repeat 30 [ run 1000 plant climb 10 ] plant"))) > 40.0
 }
 
+data Leg { turn: route.Degrees, paces: route.Paces, climb: vault.Climb }
+type Tour = List<Leg> where it.size <= 4
+type Laps = Int where 1 <= it <= 8
+
+test "every fall is big enough to see, wherever the route has been" (
+  tour: Tour,
+  laps: Laps,
+  last_climb: vault.Climb,
+) {
+  lines: List<Text> = tour.map(leg => {
+    "turn {leg.turn} walk {leg.paces} run 40 plant climb {leg.climb}"
+  })
+
+  // The last jump has no run, so the trip falls there, if it hasn't already.
+  made = trip_of("repeat {laps} [ {lines.join(" ")} ] plant climb {last_climb}")
+  svg = print(made)
+  check_marks(made, svg)
+  expect mud_width(svg) > 40.0
+}
+
 test "a jump that follows a fall isn't printed" {
   expect print(trip_of("run 9 plant plant run 40 plant")) == print(trip_of("run 9 plant plant"))
 }
