@@ -25,6 +25,7 @@
   the same for every route.
 - A dry trip's note names its closest jump, or the first of them if there's a tie.
 - The cloth is always the same size. The route is scaled to fit, and shows whole in the middle.
+- On a long route the blot of mud grows with the route, so that it's over 40 wide on a cloth of 1800.
 - A fall that stalls within 30° of upright, or at exactly 30°, keeps its solid colors. A worse one
   leaves bare spokes.
 - `--out` refuses to overwrite the route's own file, by any name, and even if it's redirected to

@@ -5,6 +5,7 @@ import ./ink { Ink, Layer, number, pair }
 import ./layout
 import ./mud
 import ./note
+import ./plane
 import ./trip { Trip }
 import ./wax
 
@@ -12,18 +13,27 @@ const width = 1800.0
 const height = 1200.0  // of the printed part, above the selvedge
 const selvedge_height = 56.0
 
+// A long route is scaled down to fit, so its mud needs at least this radius, in hands, to be seen.
+fn least_blot(made: Trip) -> F64 {
+  if made.ending != :fell { return 0.0 }
+  points = made.plantings.flat_map(planting => ink.extremes(fan.draw(planting)))
+  box = plane.bounds(points) else panic("a fall leaves marks")
+  max(box.width(), box.height()) / 30.0
+}
+
 // All that a trip leaves on the cloth.
 fn marks(made: Trip) -> List<Layer> {
   claim mud.has_mud(result) == (made.ending == :fell)
   claim every planting in made.plantings {
-    every layer in fan.draw(planting) {
+    every layer in fan.draw(planting, least_blot(made)) {
       any mark in result { identical(mark, layer) }
     }
   }
 
   claim if made.plantings.is_empty() { result.is_empty() }
 
-  made.plantings.flat_map(planting => fan.draw(planting))
+  blot = least_blot(made)
+  made.plantings.flat_map(planting => fan.draw(planting, blot))
 }
 
 fn pattern(layers: [Layer]) -> Html {

@@ -54,9 +54,10 @@ fn is_same_shape(printed: Shape, drawn: Shape) -> Bool {
 // The cloth has each jump's fan, shape for shape and in order, and no other marks.
 fn check_marks(made: Trip, svg: Str) {
   printed = reader.layers(svg)
+  blot = least_blot(made)
   var next = 0
   for planting in made.plantings {
-    for drawn in fan.draw(planting) {
+    for drawn in fan.draw(planting, blot) {
       expect next < printed.size
       expect printed[next].ink == drawn.ink and printed[next].shapes.size == drawn.shapes.size
       for at, shape in drawn.shapes { expect is_same_shape(printed[next].shapes[at], shape) }

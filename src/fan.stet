@@ -197,11 +197,14 @@ fn Fan.draw_fall(edit self, ribs: [Rib]) {
 }
 
 // The mud lies where the rest of the fan would have been.
-fn Fan.blot(self) -> List<Layer> {
-  mud.draw(@at(62.0, 0.8), @hands(85.0), seed: @planting.jump.spare())
+fn Fan.blot(self, least_radius: F64) -> List<Layer> {
+  // It grows away from the pole's foot, so that it spreads ahead and not over the earlier fans.
+  growth = max(least_radius / @hands(85.0), 1.0)
+  mud.draw(@at(62.0, 0.8 * growth), @hands(85.0 * growth), seed: @planting.jump.spare())
 }
 
-pub fn draw(planting: Planting) -> List<Layer> {
+// If the jump is a fall, its blot has a radius of at least `least_blot` hands.
+pub fn draw(planting: Planting, least_blot: F64 = 0.0) -> List<Layer> {
   claim mud.has_mud(result) == not planting.jump.crosses()
 
   jump = planting.jump
@@ -219,5 +222,5 @@ pub fn draw(planting: Planting) -> List<Layer> {
     }
   }
 
-  if jump.crosses() { fan.layers } else { fan.blot() + fan.layers }
+  if jump.crosses() { fan.layers } else { fan.blot(least_blot) + fan.layers }
 }
