@@ -28,6 +28,13 @@ test "the cloth can be saved, but not over its route" with scenarios {
   })
 }
 
+test "a route isn't overwritten when it comes through a pipe" with scenarios {
+  with_tool(() => {
+    expect run_command("-o in", input: "run 10 plant climb 72\n").exit_code == 2
+    expect read_file("in") == "run 10 plant climb 72\n"
+  })
+}
+
 test "weaker legs turn a whisker into a fall, which isn't an error" with scenarios {
   with_tool(() => {
     fall = run_command("in --legs 99 --jumps")

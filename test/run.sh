@@ -28,6 +28,19 @@ refused soft.vault --out fall.vault
 refused --out fall.vault < fall.vault
 refused - --out soft.vault < fall.vault
 
+# Where the input can't be traced to its file, no route is overwritten.
+spared() {
+  code=0
+  sh -c "$1" 2> note || code=$?
+  test "$code" -eq 2
+  cmp fall.vault kept.vault
+}
+spared 'cat fall.vault | "$PROGRAM" --out fall.vault'
+spared 'sed s/60/59/ fall.vault | "$PROGRAM" /dev/stdin --out soft.vault'
+spared '"$PROGRAM" --out fall.vault <> fall.vault'
+spared '{ read -r _; "$PROGRAM" --out fall.vault; } < fall.vault'
+spared '"$PROGRAM" --out fall.vault < /dev/null'
+
 # Any other file may be overwritten, whether the route is redirected or piped.
 "$PROGRAM" --out kept.vault < fall.vault 2> note
 cmp cloth.svg kept.vault
