@@ -35,6 +35,35 @@ test "a route isn't overwritten when it comes through a pipe" with scenarios {
   })
 }
 
+table Phrase | text: Str {
+  run        | "run 9 "
+  jump       | "plant climb 5\n"
+  row        | "repeat 2 [ run 12 plant ]\r\n"
+  comment    | "# één\n"
+}
+
+type Phrases = List<Phrase> where it.size <= 4
+
+fn spell(phrases: [Phrase]) -> Text { phrases.map(phrase => phrase.text).join("") }
+
+// A pipe can do anything to a file on the way, so what's piped needn't resemble what's kept.
+test "whatever is piped in, a route is never lost, and a cloth can be replaced" (
+  kept: Phrases,
+  piped: Phrases,
+) with scenarios {
+  with_tool(() => {
+    write_file("out", spell(kept))
+    saving = run_command("-o out", input: spell(piped))
+    printed = run_command("", input: spell(piped)).stdout
+    expect saving.exit_code == if kept.is_empty() { 0 } else { 2 }
+    expect read_file("out") == if kept.is_empty() { printed } else { spell(kept) }
+
+    expect run_command("in -o cloth.svg").exit_code == 0
+    expect run_command("-o cloth.svg", input: spell(piped)).exit_code == 0
+    expect read_file("cloth.svg") == printed
+  })
+}
+
 test "weaker legs turn a whisker into a fall, which isn't an error" with scenarios {
   with_tool(() => {
     fall = run_command("in --legs 99 --jumps")
