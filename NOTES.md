@@ -29,4 +29,5 @@
 - A fall that stalls within 30° of upright, or at exactly 30°, keeps its solid colors. A worse one
   leaves bare spokes.
 - `--out` refuses to overwrite the route's own file, by any name, and even if it's redirected to
-  standard input. It can't tell where a pipe's route came from.
+  standard input. If the input can't be traced to a file, as with a pipe or a terminal, it refuses
+  to overwrite any file that holds a route with no mistakes in it.

@@ -18,7 +18,12 @@ data Options {
 
 Options is cli.Cli { file as "FILE", out as "-o --out SVG", legs as "--legs N" }
 
-type Failure = bad_route(route.Mistake) | unreadable(Text) | would_overwrite | unwritable(Text)
+type Failure =
+  | bad_route(route.Mistake)
+  | unreadable(Text)
+  | would_overwrite
+  | might_overwrite
+  | unwritable(Text)
 
 // A route as it was read. `stat` identifies its file, even one that's redirected to standard input.
 data Source { bytes: List<u8>, stat: io.Stat? }
@@ -39,16 +44,30 @@ fn read_route(bytes: [u8]) -> List<route.Step> {
 
 fn path_of(file: cli.FileOrDash?) -> Path? { (try file).path() }
 
-fn refuse_to_overwrite(source: io.Stat, out: Path) {
-  target = io.stat(out) catch e { fail Failure.unwritable("{e}") }
-  if target is some(existing) and existing.is_same_file(source) { fail Failure.would_overwrite }
+fn is_route(bytes: [u8]) -> Bool {
+  _ = read_route(bytes) catch _ { return false }
+  not bytes.trim().is_empty()
+}
+
+fn refuse_to_overwrite(source: Source, out: Path) {
+  found = io.stat(out) catch e { fail Failure.unwritable("{e}") }
+  target = found else return
+  if target.kind != :file { return }
+  if source.stat is some(stat) and stat.kind == :file {
+    if target.is_same_file(stat) { fail Failure.would_overwrite }
+    return
+  }
+
+  // Input such as a pipe's can't be traced to a file, so any route could be where it came from.
+  contents = io.read(out) catch e { fail Failure.unwritable("{e}") }
+  if is_route(contents) { fail Failure.might_overwrite }
 }
 
 fn run(options: Options) {
   source = read_source(path_of(options.file)) catch e { fail Failure.unreadable("{e}") }
   out = path_of(options.out)
   made = trip.follow(read_route(source.bytes), options.legs)
-  if source.stat is some(stat) and out is some(target) { refuse_to_overwrite(stat, target) }
+  if out is some(target) { refuse_to_overwrite(source, target) }
   svg = cloth.print(made)
   io.save_or_print(out, add => add(svg)) catch e { fail Failure.unwritable("{e}") }
   if options.jumps {
@@ -69,6 +88,7 @@ fn main() -> u8 {
       :bad_route(mistake) => report_error(1, "line {mistake.line}: {mistake.message}")
       :unreadable(message) => report_error(2, message)
       :would_overwrite => report_error(2, "the cloth would overwrite its own route")
+      :might_overwrite => report_error(2, "the cloth would overwrite a route, perhaps its own")
       :unwritable(message) => report_error(3, "the cloth wasn't written: {message}")
     }
   }

@@ -41,7 +41,7 @@ spared '"$PROGRAM" --out fall.vault <> fall.vault'
 spared '{ read -r _; "$PROGRAM" --out fall.vault; } < fall.vault'
 spared '"$PROGRAM" --out fall.vault < /dev/null'
 
-# Any other file may be overwritten, whether the route is redirected or piped.
+# Any other file may be overwritten if the route is redirected, and any but a route if it's piped.
 "$PROGRAM" --out kept.vault < fall.vault 2> note
 cmp cloth.svg kept.vault
 echo old > piped.svg
