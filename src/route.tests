@@ -13,6 +13,10 @@ test "comments, line ends and tight brackets don't matter" {
   expect parse("# nothing\n").is_empty()
 }
 
+test "a comment ends at a lone carriage return" {
+  expect parse("# a whisker\rrun 14 plant climb 83\r") == [:run(14), :jump(83)]
+}
+
 test "numbers are accepted up to their limits, and no further" {
   expect parse("run 1 run 1000 walk -1000 plant climb 100 turn 725")
     == [:run(1), :run(1000), :walk(-1000), :jump(100), :turn(5)]
