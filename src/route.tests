@@ -17,6 +17,24 @@ test "a comment ends at a lone carriage return" {
   expect parse("# a whisker\rrun 14 plant climb 83\r") == [:run(14), :jump(83)]
 }
 
+table LineEnd | text: Str {
+  lf          | "\n"
+  cr_lf       | "\r\n"
+  cr          | "\r"
+}
+
+data Line { paces: Paces, has_comment: Bool, end: LineEnd }
+
+test "every line is read and counted, however the lines end" (lines: List<Line>) {
+  var source = ""
+  for line in lines {
+    source.add("run {line.paces}{if line.has_comment { " # flip" } else { "" }}{line.end.text}")
+  }
+
+  expect parse(source) == lines.map(line => Step.run(line.paces))
+  expect complaint(source + "]") == "{lines.size + 1}: this ] closes no `repeat`"
+}
+
 test "numbers are accepted up to their limits, and no further" {
   expect parse("run 1 run 1000 walk -1000 plant climb 100 turn 725")
     == [:run(1), :run(1000), :walk(-1000), :jump(100), :turn(5)]
