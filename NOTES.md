@@ -18,6 +18,7 @@
 6. The vaulter only marks the cloth while on the pole.
 
 ## Other rules that a user would notice
+- A line, and so a comment, ends at LF, CR LF or CR.
 - Runs add up, even with a turn between them. A walk or a jump starts the count again.
 - Legs never recover. If a repeat would tire them to 0, the route ends there, and the note says that
   the legs gave out. So no route goes round more than 49 times in all, however its repeats nest.

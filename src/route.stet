@@ -110,7 +110,9 @@ pub spec fn is_paired(steps: [Step]) -> Bool {
 pub fn parse(source: Str) -> List<Step> {
   claim if succeeds { is_paired(result) }
 
-  var words = split_words(source), steps = List<Step>(), open_repeats = List<Word>()
+  // `lines` ends a line only at LF, and a comment mustn't run on past a lone CR.
+  text = source.replace("\r\n", "\n").replace("\r", "\n")
+  var words = split_words(text), steps = List<Step>(), open_repeats = List<Word>()
   while words.pop_front() is some(verb) {
     invariant open_repeats.size == depth(steps)
     invariant every end in 0..=steps.size { depth(steps[..end]) >= 0 }
