@@ -10,6 +10,11 @@ test "a fall's note says how near it came" {
     == "Mud! Jump 1 stalled 80.0° short of upright, with 0 of the 3000 momentum it needed. Even with no climb, it needed more speed."
 }
 
+test "a fall at top speed isn't told to find more speed" {
+  expect summary(trip_of("repeat 50 [ run 40 plant ]"))
+    == "Mud! Jump 40 stalled 11.9° short of upright, with 2933 of the 3000 momentum it needed. These legs were too weak for any jump."
+}
+
 test "a dry trip's note names its closest jump" {
   expect summary(trip_of("run 10 plant run 10 plant climb 72 run 10 plant"))
     == "Dry after 3 jumps. Jump 2 crossed by a whisker, with 16 momentum to spare."
