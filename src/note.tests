@@ -52,6 +52,20 @@ test "a fall's note has its true numbers, and advice that works" (jump: Jump) {
   expect words.ends_with(" with {momentum} of the {needed} momentum it needed. {tip}")
 }
 
+test "taking a fall's advice gets the vaulter across" (jump: Jump) {
+  if jump.crosses() { return }
+  tip = advice(jump)
+  if tip.starts_with("Climb ") {
+    climb = reader.between(tip, "Climb ", " ").to_int() else panic("the climb is a number")
+    expect (Jump { ..jump, climb }).crosses()
+  } else if tip.contains("more speed") {
+    expect (Jump { ..jump, run_up: vault.longest_run_up, climb: 0 }).crosses()
+  } else {
+    // The legs are blamed only if nothing else would have helped.
+    for run_up in 0..=vault.longest_run_up { expect (Jump { ..jump, run_up }).best_climb() is none }
+  }
+}
+
 test "each grade is named as README.md names it" {
   expect [0, 72, 77, 80, 83].map(climb => outcome(Jump { legs: 100, run_up: 14, climb })) == [
     "crossed with ease, with 8052 momentum to spare",
