@@ -24,6 +24,8 @@
   the legs gave out. So no route goes round more than 49 times in all, however its repeats nest.
 - A route with no jumps prints bare cloth. The ripples and the crackle belong to the cloth, and are
   the same for every route.
+- A fall's note names the highest climb that would have crossed. If none would, it asks for more
+  speed, or blames the legs if even top speed wouldn't do.
 - A dry trip's note names its closest jump, or the first of them if there's a tie.
 - The cloth is always the same size. The route is scaled to fit, and shows whole in the middle.
 - On a long route the blot of mud grows with the route, so that it's over 40 wide on a cloth of 1800.

@@ -13,8 +13,10 @@ fn outcome(jump: Jump) -> Text {
 }
 
 fn advice(jump: Jump) -> Text {
-  climb = jump.best_climb() else return "Even with no climb, it needed more speed."
-  "Climb {climb} would have crossed."
+  if jump.best_climb() is some(climb) { return "Climb {climb} would have crossed." }
+  easiest = Jump { ..jump, run_up: vault.longest_run_up, climb: 0 }
+  if easiest.crosses() { return "Even with no climb, it needed more speed." }
+  "These legs were too weak for any jump."
 }
 
 // Which jump the note is about.

@@ -43,7 +43,9 @@ test "a fall's note has its true numbers, and advice that works" (jump: Jump) {
   // The note rounds the angle to a tenth.
   angle = reader.between(words, "stalled ", "°").to_float() else panic("the angle is a number")
   expect (angle - 80.0 * (F64(needed - momentum) / F64(needed)).sqrt()).abs() < 0.061
-  tip = if momentum < 3000 {
+  tip = if jump.legs <= 22 {
+    "These legs were too weak for any jump."
+  } else if momentum < 3000 {
     "Even with no climb, it needed more speed."
   } else {
     "Climb {(momentum - 3000) / 97} would have crossed."
