@@ -154,6 +154,44 @@ test "every fall is big enough to see, wherever the route has been" (
   expect mud_width(svg) > 40.0
 }
 
+// Which side of the line from `a` to `b` a point is on.
+fn side(a: Point, b: Point, point: Point) -> F64 {
+  (b.x - a.x) * (point.y - a.y) - (b.y - a.y) * (point.x - a.x)
+}
+
+fn cross(a: Point, b: Point, c: Point, d: Point) -> Bool {
+  side(a, b, c) * side(a, b, d) < 0.0 and side(c, d, a) * side(c, d, b) < 0.0
+}
+
+// Whether a spoke of the middle repeat crosses a spoke of any other.
+fn has_tangled_repeats(svg: Str) -> Bool {
+  var spokes = List<(Point, Point)>()
+  for layer in reader.layers(svg) {
+    for shape in layer.shapes {
+      if shape is :polygon([foot, tip, _]) { spokes.push((foot, tip)) }
+    }
+  }
+
+  repeats = reader.repeats(svg)
+  middle = repeats[repeats.size / 2]
+  for other in repeats {
+    if other == middle { continue }
+    x = (other.place.x - middle.place.x) / middle.scale
+    y = (other.place.y - middle.place.y) / middle.scale
+    for (foot, tip) in spokes {
+      moved_foot = Point { x: foot.x + x, y: foot.y + y }
+      moved_tip = Point { x: tip.x + x, y: tip.y + y }
+      if spokes.any(spoke => cross(spoke.0, spoke.1, moved_foot, moved_tip)) { return true }
+    }
+  }
+
+  false
+}
+
+test "the repeats of one safe jump don't run into each other" {
+  expect not has_tangled_repeats(print(trip_of("run 10 plant climb 30")))
+}
+
 test "a jump that follows a fall isn't printed" {
   expect print(trip_of("run 9 plant plant run 40 plant")) == print(trip_of("run 9 plant plant"))
 }
