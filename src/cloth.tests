@@ -192,6 +192,17 @@ test "the repeats of one safe jump don't run into each other" {
   expect not has_tangled_repeats(print(trip_of("run 10 plant climb 30")))
 }
 
+data Leap { turn: route.Degrees, run_up: vault.RunUp, climb: vault.Climb }
+type Leaps = List<Leap> where 1 <= it.size <= 3
+
+test "no route's repeats run into each other" (leaps: Leaps) {
+  lines: List<Text> = leaps.map(leap => {
+    "turn {leap.turn} run {leap.run_up + 2} plant climb {leap.climb}"
+  })
+
+  expect not has_tangled_repeats(print(trip_of(lines.join("\n"))))
+}
+
 test "a jump that follows a fall isn't printed" {
   expect print(trip_of("run 9 plant plant run 40 plant")) == print(trip_of("run 9 plant plant"))
 }
