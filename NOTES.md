@@ -28,6 +28,7 @@
   speed, or blames the legs if even top speed wouldn't do.
 - A dry trip's note names its closest jump, or the first of them if there's a tie.
 - The cloth is always the same size. The route is scaled to fit, and shows whole in the middle.
+  Its repeats nest, but their spokes never cross.
 - On a long route the blot of mud grows with the route, so that it's over 40 wide on a cloth of 1800.
 - A fall that stalls within 30° of upright, or at exactly 30°, keeps its solid colors. A worse one
   leaves bare spokes.

@@ -37,7 +37,7 @@ fn marks(made: Trip) -> List<Layer> {
 }
 
 fn pattern(layers: [Layer]) -> Html {
-  repeat = layout.arrange(ink.extremes(layers), width, height) else return ""
+  repeat = layout.arrange(layers, width, height) else return ""
   paths = layers.map(layer => layer.svg())
   var copies = List<Html>()
   for place in repeat.places {

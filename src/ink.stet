@@ -66,6 +66,23 @@ pub fn extremes(layers: [Layer]) -> List<Point> {
   points
 }
 
+// Points along the polygons' edges, so that none goes more than `spacing` sideways without one.
+pub fn along_edges(layers: [Layer], spacing: F64) -> List<Point> {
+  var points = List<Point>()
+  for layer in layers {
+    for shape in layer.shapes {
+      :polygon(corners) = shape else continue
+      for at, from in corners {
+        to = corners[(at + 1) % corners.size]
+        pieces = ((to.x - from.x).abs() / spacing).ceil().to_int() else panic("an edge is finite")
+        for piece in 1..pieces { points.push(from.part_way_to(to, F64(piece) / F64(pieces))) }
+      }
+    }
+  }
+
+  points
+}
+
 test "a layer is one path, moved by its ink's slip" {
   corners: List<Point> = [plane.origin, Point { x: 4.0, y: 0.0 }, Point { x: 0.0, y: 2.0 }]
   expect Layer { ink: :pink, shapes: [:polygon(corners)] }.svg()

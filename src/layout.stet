@@ -1,5 +1,6 @@
 // Repeats a motif across the cloth, in rows that are staggered like bricks and nest into each
 // other.
+import ./ink { Layer }
 import ./plane { Bounds, Point }
 
 const columns = 32  // How finely the motif's outline is measured. It has to be even.
@@ -40,10 +41,14 @@ fn row_step(points: [Point], box: Bounds, step: F64) -> F64 {
   distance
 }
 
-// `points` are the motif's extremes. One whole repeat is always in the middle of the cloth.
-pub fn arrange(points: [Point], width: F64, height: F64) -> Layout? {
+// One whole repeat is always in the middle of the cloth.
+pub fn arrange(motif: [Layer], width: F64, height: F64) -> Layout? {
+  var points = ink.extremes(motif)
   box = try plane.bounds(points)
   across = box.width() + gap
+
+  // A spoke has corners only at its ends, but it takes up every column between them.
+  points.append(ink.along_edges(motif, across / F64(columns)))
   down = row_step(points, box, across)
   scale = min(
     (width * height / (repeats_in_view * across * down)).sqrt(),

@@ -1,9 +1,11 @@
+fn motif_of(corners: [Point]) -> List<Layer> { [Layer { ink: :wax, shapes: [:polygon(corners)] }] }
+
 fn circle(radius: F64) -> List<Point> {
   List.filled_by(360, at => plane.origin.toward(F64(at), radius))
 }
 
 test "round motifs nest, and don't touch" {
-  layout = arrange(circle(100.0), 1800.0, 1200.0) else panic("there's a motif")
+  layout = arrange(motif_of(circle(100.0)), 1800.0, 1200.0) else panic("there's a motif")
   diameter = 200.0 * layout.scale
   for at, place in layout.places {
     for other in layout.places[..at] { expect place.distance_to(other) > diameter }
@@ -14,7 +16,7 @@ test "round motifs nest, and don't touch" {
 
 test "a motif of any shape is repeated, and shows whole at least once" {
   corner = Point { x: each(0.0, 40.0, 900.0, 1e9), y: each(0.0, 40.0, 900.0, 1e9) }
-  layout = arrange([plane.origin, corner], 1800.0, 1200.0) else panic("there's a motif")
+  layout = arrange(motif_of([plane.origin, corner]), 1800.0, 1200.0) else panic("there's a motif")
   expect 3 <= layout.places.size <= 25 * 25
   expect layout.places.any(place => {
     place.x >= 0.0
@@ -26,7 +28,7 @@ test "a motif of any shape is repeated, and shows whole at least once" {
 
 test "no repeat that would show at the cloth's edge is left out" {
   size = Point { x: each(40.0, 130.0, 900.0), y: each(40.0, 130.0, 900.0) }
-  layout = arrange([plane.origin, size], 1800.0, 1200.0) else panic("there's a motif")
+  layout = arrange(motif_of([plane.origin, size]), 1800.0, 1200.0) else panic("there's a motif")
   places = layout.places
 
   // The repeats form a lattice, so one more step from a repeat through another lands on a third.

@@ -16,6 +16,10 @@ pub fn Point.halfway_to(self, other: Point) -> Point {
   Point { x: (@x + other.x) / 2.0, y: (@y + other.y) / 2.0 }
 }
 
+pub fn Point.part_way_to(self, other: Point, share: F64) -> Point {
+  Point { x: @x + share * (other.x - @x), y: @y + share * (other.y - @y) }
+}
+
 pub data Bounds { left: F64, top: F64, right: F64, bottom: F64 }
 
 // The smallest box around the points, if there are any.
