@@ -192,6 +192,16 @@ test "the repeats of one safe jump don't run into each other" {
   expect not has_tangled_repeats(print(trip_of("run 10 plant climb 30")))
 }
 
+// Its columns are spaced out, and its second fan is level with the next row's first.
+test "nor do the repeats of a very tall, thin route" {
+  svg = print(trip_of("""
+    run 40 plant turn 90 walk 1000 walk 1000 walk 5 turn -90 walk {each(60..80)}
+    run 40 plant turn 90 walk 1000 walk 995 turn -90 walk -181
+    run 40 plant
+    """))
+  expect not has_tangled_repeats(svg)
+}
+
 data Leap { turn: route.Degrees, run_up: vault.RunUp, climb: vault.Climb }
 type Leaps = List<Leap> where 1 <= it.size <= 3
 
