@@ -45,7 +45,10 @@ fn row_step(points: [Point], box: Bounds, step: F64) -> F64 {
 pub fn arrange(motif: [Layer], width: F64, height: F64) -> Layout? {
   var points = ink.extremes(motif)
   box = try plane.bounds(points)
-  across = box.width() + gap
+
+  // A tall, thin motif is spaced out before its rows are nested, since that changes their stagger.
+  least_across = (box.height() + gap) * width / height / F64(most_across)
+  across = max(box.width() + gap, least_across)
 
   // A spoke has corners only at its ends, but it takes up every column between them.
   points.append(ink.along_edges(motif, across / F64(columns)))
@@ -54,10 +57,7 @@ pub fn arrange(motif: [Layer], width: F64, height: F64) -> Layout? {
     (width * height / (repeats_in_view * across * down)).sqrt(),
     min(width / across, height / (box.height() + gap)),
   )
-  step = Point {
-    x: max(across * scale, width / F64(most_across)),
-    y: max(down * scale, height / F64(most_across)),
-  }
+  step = Point { x: across * scale, y: max(down * scale, height / F64(most_across)) }
 
   var places = List<Point>()
   for row in -most_across..=most_across {
