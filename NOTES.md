@@ -8,6 +8,11 @@
   closer grade. Within the two closest grades, the crown sits on spokes that are far enough apart,
   so a closer fan can have up to 9 fewer shapes, of about 300, than a slightly safer one (110 to
   spare against 115). A crown with a fixed count would end that, and would change every solid fan.
+- **Should a long route be scaled to fit, however small its fans get?** Here it is. The safe fans of
+  `repeat 50 [ run 40 plant ]` are barely visible, and those of `repeat 30 [ run 1000 plant ]` can't
+  be seen at all, with no warning. The alternative is a least scale, with the route cropped or wrapped.
+- **Should `--out` ever replace a route?** Here `canal a.vault -o b.vault` replaces b.vault, as it
+  would any other file. The alternative is to refuse, as it does when the input is a pipe.
 
 ## Rules that must always hold
 1. The same jump with the same strength always ends the same way, wherever it comes in a route.

@@ -15,7 +15,8 @@ Open the SVG in a browser. A note on how it went is printed on the cloth's edge,
 
 `--legs N` sets the strength to start with, and `--jumps` lists every jump, which helps in tuning a
 route. The exit code is 0 for any cloth, even with a fall, 1 for a mistake in the route, 2 for a bad
-option or unreadable input, and 3 if the cloth can't be written.
+option, unreadable input or an `--out` that could overwrite the route, and 3 if the cloth can't be
+written.
 
 ## The words
 The vaulter starts out facing right, with legs of 100. `#` begins a comment.
@@ -77,13 +78,14 @@ The compiler also checks that following a route and printing its cloth use no cl
 The proofs stop before the page. They don't say where a mark is or what it looks like, that it
 reaches the SVG, or that the drawing can't crash. These are only tested:
 - **Reading a route,** including which routes are accepted, and the messages for the others.
-- **The trip,** against a simple model: each jump's legs, run, place, heading and side, and that a
-  jump ends the same way wherever it's made.
-- **The fans:** a spoke at each tick's angle, turned and flipped with the vaulter, the print on each
-  side of each grade's edge and of a fall's 30°, and the size and place of the mud. Each grade has
-  more ornament than any safer one, for every amount that a jump can have to spare. NOTES.md has a
-  question about ornament within a grade.
-- **The finished cloth,** which is read back from its SVG: every shape of every jump, a fall's mud,
-  the note, the repeats, the colors and their slips, the ripples and the crackle. No test renders it.
-- **The note's words and numbers.**
+- **The trip,** against a simple model: that no jump is skipped, that repeats tire the legs, each
+  jump's legs, run, place, heading and side, and that a jump ends the same way wherever it's made.
+- **The fans:** that a safe jump has few ticks and a close one many, a spoke at each tick's angle,
+  turned and flipped with the vaulter, the print on each side of each grade's edge and of a fall's
+  30°, and the size and place of the mud. Each grade has more ornament than any safer one, for every
+  amount that a jump can have to spare. NOTES.md has a question about ornament within a grade.
+- **The finished cloth,** which is read back from its SVG: every shape of every jump, that a fall's
+  mud is big enough to see, the note, the repeats and that their spokes don't cross, the colors and
+  their slips, the ripples and the crackle. No test renders it.
+- **The note's words and numbers,** including the angle of a stall, and that its advice works.
 - **The command:** its output, its exit codes, and that it won't overwrite its route.
