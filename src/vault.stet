@@ -108,13 +108,14 @@ fn tick(spare: Size, crest: Angle, angle: Angle) -> Int {
   min(creep + spare + from_crest * from_crest / 100_000, fastest_swing)
 }
 
-// How close a crossing came to failing, from the safest to the closest.
-pub table Closeness | phrase: Str {
-  easy              | "with ease"
-  brisk             | "briskly"
-  close             | "with care"
-  narrow            | "narrowly"
-  whisker           | "by a whisker"
+// How close a crossing came to failing, from the safest to the closest. A dare names it by its
+// print.
+pub table Closeness | phrase: Str    | print: Str | least_spare: Size | most_spare: Size? {
+  easy              | "with ease"    | "spokes"   | 1300              | none
+  brisk             | "briskly"      | "buds"     | 800               | 1299
+  close             | "with care"    | "flower"   | 400               | 799
+  narrow            | "narrowly"     | "crown"    | 50                | 399
+  whisker           | "by a whisker" | "whisker"  | 0                 | 49
 }
 
 pub table closeness(spare: Int) -> Closeness {
@@ -124,6 +125,9 @@ pub table closeness(spare: Int) -> Closeness {
   50..=399   => :narrow
   else       => :whisker
 }
+
+// A fall earns no grade, however near it came.
+pub fn Jump.earns(self, grade: Closeness) -> Bool { @crosses() and closeness(@spare()) == grade }
 
 // Proofs of the numbers that README.md gives. They're written out, and don't use the constants
 // above, so that a change to one of those is noticed.
