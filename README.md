@@ -27,6 +27,7 @@ The vaulter starts out facing right, with legs of 100. `#` begins a comment.
 | `walk N` | Walks up to 1000 paces, backward if N is negative, and loses any speed. |
 | `plant` | Plants the pole and jumps. Nothing else leaves a mark. |
 | `climb N` | Right after `plant`, climbs 0 to 100 hands up the pole. |
+| `dare PRINT` | Right after `plant` or `plant climb N`, chooses the run and the climb to get that print. |
 | `turn N` | Turns N degrees to the right, or to the left if N is negative. |
 | `flip` | Opens the next fans on the other side. At first they open to the vaulter's left. |
 | `repeat N [ … ]` | Does the words N times. The legs lose 2 each time it goes round again. |
@@ -45,6 +46,16 @@ What's left over decides the print.
 | 50 to 399 | crosses narrowly | a solid fan with a crown |
 | 0 to 49 | crosses by a whisker | the same, with whiskers and peacock feathers |
 | less than 0 | falls, and the route ends | a broken fan, and a great blot of mud |
+
+## Dares
+`run 40 plant dare flower` does the sums for you. The prints are `spokes`, `buds`, `flower`, `crown`
+and `whisker`, for the five crossings above, safest first.
+
+The vaulter may climb from 0 to N (100 with no `climb`), and use any run up to the paces gathered.
+Holding back only costs speed, so the pole is planted in the same place. Of the choices that cross,
+the vaulter takes those in the print's range or else nearest to it, then the highest climb, and then
+the shortest run. If none crosses, it's a fall, with the whole run and no climb. `--jumps` shows the
+chosen run and climb, and ends the line with `(dared flower)` or `(missed flower)`.
 
 ## Examples
 | In examples/ | |

@@ -213,6 +213,23 @@ test "no route's repeats run into each other" (leaps: Leaps) {
   expect not has_tangled_repeats(print(trip_of(lines.join("\n"))))
 }
 
+test "a dared jump prints as its run and climb do by hand" (
+  utmost: vault.Jump,
+  grade: vault.Closeness,
+) {
+  if utmost.run_up == 0 { return }
+
+  // The second jump shows where the first one landed.
+  dared = trip.follow(
+    route.parse("run {utmost.run_up} plant climb {utmost.climb} dare {grade.print} run 9 plant"),
+    utmost.legs,
+  )
+  jump = dared.plantings[0].jump
+  by_hand =
+    "walk {utmost.run_up - jump.run_up} run {jump.run_up} plant climb {jump.climb} run 9 plant"
+  expect print(dared) == print(trip.follow(route.parse(by_hand), utmost.legs))
+}
+
 test "a jump that follows a fall isn't printed" {
   expect print(trip_of("run 9 plant plant run 40 plant")) == print(trip_of("run 9 plant plant"))
 }

@@ -51,6 +51,11 @@ pub fn summary(made: Trip) -> Text {
   "Dry after {jumps}. Jump {closest + 1} {outcome(jump)}.{ending}"
 }
 
+fn dare_remark(planting: trip.Planting) -> Text {
+  grade = planting.dared else return ""
+  if planting.jump.earns(grade) { " (dared {grade.print})" } else { " (missed {grade.print})" }
+}
+
 // A line for each jump, for someone who is tuning a route.
 pub fn jump_lines(made: Trip) -> List<Text> {
   var lines = List<Text>()
@@ -58,7 +63,7 @@ pub fn jump_lines(made: Trip) -> List<Text> {
     jump = planting.jump
     spokes = jump.stamps().size.with_noun("spoke", "spokes")
     lines.push(
-      "jump {index + 1}: legs {jump.legs}, run {jump.run_up}, climb {jump.climb}, {spokes}: {outcome(jump)}"
+      "jump {index + 1}: legs {jump.legs}, run {jump.run_up}, climb {jump.climb}, {spokes}: {outcome(jump)}{dare_remark(planting)}"
     )
   }
 

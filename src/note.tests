@@ -88,3 +88,16 @@ test "each jump has a line" {
 test "no fall is said to have reached upright" (jump: Jump) {
   expect not outcome(jump).contains("stalled 0.0°")
 }
+
+fn first_line(source: Str) -> Text { jump_lines(trip_of(source))[0] }
+
+test first_line {
+  "run 40 plant dare flower"          => "jump 1: legs 100, run 35, climb 100, 23 spokes: crossed with care, with 425 momentum to spare (dared flower)"
+  "run 40 plant climb 0 dare whisker" => "jump 1: legs 100, run 2, climb 0, 10 spokes: crossed briskly, with 1285 momentum to spare (missed whisker)"
+  "plant dare whisker"                => "jump 1: legs 100, run 0, climb 0, 1 spoke: stalled 80.0° short of upright, with 0 of the 3000 momentum it needed (missed whisker)"
+}
+
+test "each print can be dared by its name" {
+  print = each("spokes", "buds", "flower", "crown", "whisker")
+  expect first_line("run 14 plant dare {print}").ends_with(" to spare (dared {print})")
+}

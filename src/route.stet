@@ -13,7 +13,8 @@ pub type Step =
   | run(Paces)
   | walk(SignedPaces)
   | jump(vault.Climb)  // `plant`, along with any `climb` that follows it
-  | turn(Degrees)      // to the right
+  | dare(highest: vault.Climb, grade: vault.Closeness)  // the same, ending in `dare`
+  | turn(Degrees)  // to the right
   | flip
   | repeat(Rounds)
   | again
@@ -62,19 +63,41 @@ fn read_paces(edit words: Deque<Word>, verb: Word, low: Int) -> Int {
 }
 
 // Reads the `climb` that may follow a `plant`.
-fn read_climb(edit words: Deque<Word>) -> vault.Climb {
-  if words.first()?.text != "climb" { return 0 }
+fn read_climb(edit words: Deque<Word>) -> vault.Climb? {
+  if words.first()?.text != "climb" { return none }
   verb = words.pop_front() else panic("the climb was just seen")
   wanted = "a whole number of hands from 0 to {vault.highest_climb}"
   read_number(edit words, verb, wanted, 0, vault.highest_climb)
+}
+
+// Reads the `dare` that may follow a `plant` and its `climb`.
+fn read_dare(edit words: Deque<Word>) -> vault.Closeness? {
+  if words.first()?.text != "dare" { return none }
+  verb = words.pop_front() else panic("the dare was just seen")
+  wanted = "`dare` needs a print (spokes, buds, flower, crown or whisker)"
+  word = words.pop_front() else fail verb.mistake(wanted)
+  if vault.Closeness.all.first_where(known => known.print == word.text) is some(grade) {
+    return grade
+  }
+
+  fail word.mistake("{wanted}, not `{word.text}`")
+}
+
+fn read_plant(edit words: Deque<Word>) -> Step {
+  climb = read_climb(edit words)
+  grade = read_dare(edit words) else return :jump(climb else 0)
+  :dare(climb else vault.highest_climb, grade)
 }
 
 fn read_step(edit words: Deque<Word>, verb: Word) -> Step {
   match verb.text {
     "run" => :run(read_paces(edit words, verb, 1))
     "walk" => :walk(read_paces(edit words, verb, -most_paces))
-    "plant" => :jump(read_climb(edit words))
+    "plant" => read_plant(edit words)
     "climb" => fail verb.mistake("there's no pole to climb: `climb` goes right after `plant`")
+    "dare" => fail verb.mistake(
+      "there's no jump to dare: `dare` goes right after `plant` or `plant climb N`"
+    )
     "flip" => :flip
     "turn" => {
       degrees =
@@ -92,7 +115,7 @@ fn read_step(edit words: Deque<Word>, verb: Word) -> Step {
     }
     "]" => :again
     else => fail verb.mistake(
-      "the vaulter doesn't know `{verb.text}`, only run, walk, plant, climb, turn, flip and repeat"
+      "the vaulter doesn't know `{verb.text}`, only run, walk, plant, climb, dare, turn, flip and repeat"
     )
   }
 }

@@ -60,7 +60,23 @@ test "a mistake names its line and what's wrong" {
   expect complaint("repeat 2 [\nrepeat 3 [ ]") == "1: this `repeat` has no closing ]"
   expect complaint("flip ]") == "1: this ] closes no `repeat`"
   expect complaint("zwém")
-    == "1: the vaulter doesn't know `zwém`, only run, walk, plant, climb, turn, flip and repeat"
+    == "1: the vaulter doesn't know `zwém`, only run, walk, plant, climb, dare, turn, flip and repeat"
+}
+
+test "a dare may climb as high as its `climb`, or to 100 if it has none" {
+  expect parse("plant dare spokes plant climb 0 dare buds plant\nclimb 7 # hm\ndare\nflower")
+    == [:dare(100, :easy), :dare(0, :brisk), :dare(7, :close)]
+  expect parse("plant dare crown plant dare whisker") == [:dare(100, :narrow), :dare(100, :whisker)]
+}
+
+test "a dare needs a print, and goes right after its plant" {
+  wanted = "`dare` needs a print (spokes, buds, flower, crown or whisker)"
+  expect complaint("plant\ndare\n") == "2: {wanted}"
+  print = each("easy", "Flower", "whiskers", "5", "]")
+  expect complaint("plant dare\n{print}") == "2: {wanted}, not `{print}`"
+  expect complaint("{each("", "plant flip", "plant dare buds", "repeat 2 [ plant ]")}\ndare buds")
+    == "2: there's no jump to dare: `dare` goes right after `plant` or `plant climb N`"
+  expect complaint("plant dare buds climb 3").starts_with("1: there's no pole to climb")
 }
 
 test "any text is read or refused, and never panics" (source: Text) { _ = complaint(source) }

@@ -1,13 +1,20 @@
 // Sends the vaulter along a route, and records each jump.
+import ./dare
 import ./plane { Point }
 import ./route { Degrees, Step }
-import ./vault { Jump, Legs }
+import ./vault { Closeness, Jump, Legs }
 
 pub const tiring = 2  // The strength that's lost each time that a repeat goes round again.
 const pace = 3.0      // in hands
 
 // A jump, and where it was made. Its fan opens to the vaulter's left, unless it's flipped.
-pub data Planting { jump: Jump, foot: Point, heading: Degrees, is_flipped: Bool }
+pub data Planting {
+  jump: Jump,
+  foot: Point,
+  heading: Degrees,
+  is_flipped: Bool,
+  dared: Closeness? = none,
+}
 
 pub type Ending = finished | fell | worn_out
 
@@ -44,8 +51,24 @@ fn Vaulter.jump(edit self, climb: vault.Climb) -> Planting {
   Planting { jump, foot, heading: @heading, is_flipped: @is_flipped }
 }
 
+// Holding back only costs speed. The paces were still run, so the pole goes in at the same place.
+fn Vaulter.dare(edit self, highest: vault.Climb, grade: Closeness) -> Planting {
+  chosen = dare.choose(Jump { legs: @legs, run_up: @run_up, climb: highest }, grade)
+  @run_up = chosen.run_up
+  Planting { ..@jump(chosen.climb), dared: grade }
+}
+
 // A repeat that's under way.
 data Loop { body: Size, rounds_left: route.Rounds }
+
+// Whether the step is a `plant` with the planting's dare, and with its climb or room for it.
+spec fn asks_for(step: Step, planting: Planting) -> Bool {
+  match step {
+    :jump(climb) => planting.dared is none and planting.jump.climb == climb
+    :dare(highest, grade) => planting.dared == grade and planting.jump.climb <= highest
+    else => false
+  }
+}
 
 // It uses no clock or chance, so the same route on the same legs always makes the same trip.
 pub fn follow(steps: [Step], legs: Legs) -> Trip uses nothing {
@@ -57,7 +80,7 @@ pub fn follow(steps: [Step], legs: Legs) -> Trip uses nothing {
   }
 
   // Only a `plant` leaves anything to print.
-  claim every planting in result.plantings { steps.has(:jump(planting.jump.climb)) }
+  claim every planting in result.plantings { steps.any(step => asks_for(step, planting)) }
 
   var vaulter = Vaulter { legs }, plantings = List<Planting>(), loops = List<Loop>(), at: Size = 0
   while at < steps.size {
@@ -74,11 +97,8 @@ pub fn follow(steps: [Step], legs: Legs) -> Trip uses nothing {
       :walk(paces) => vaulter.walk(paces)
       :turn(degrees) => vaulter.heading = (vaulter.heading + degrees) % 360
       :flip => vaulter.is_flipped = not vaulter.is_flipped
-      :jump(climb) => {
-        planting = vaulter.jump(climb)
-        plantings.push(planting)
-        if not planting.jump.crosses() { return Trip { plantings, ending: :fell } }
-      }
+      :jump(climb) => plantings.push(vaulter.jump(climb))
+      :dare(highest, grade) => plantings.push(vaulter.dare(highest, grade))
       :repeat(rounds) => loops.push(Loop { body: at, rounds_left: rounds })
       :again => {
         current = loops.pop() else panic("each `again` has its `repeat`")
@@ -90,6 +110,10 @@ pub fn follow(steps: [Step], legs: Legs) -> Trip uses nothing {
         loops.push(Loop { ..current, rounds_left: current.rounds_left - 1 })
         at = current.body
       }
+    }
+
+    if plantings.last() is some(last) and not last.jump.crosses() {
+      return Trip { plantings, ending: :fell }
     }
   }
 

@@ -73,6 +73,7 @@ type Phrase =
   | veer(Signed)
   | flip
   | plant(Small)
+  | dare(Closeness, highest: vault.Climb?)
   | rounds(Small, List<Phrase>)
 
 type Signed = Int where -1000 <= it <= 1000
@@ -86,6 +87,8 @@ fn spell(phrases: [Phrase]) -> Text {
     :veer(degrees) => "turn {degrees}"
     :flip => "flip"
     :plant(n) => "run 5 plant climb {7 * n}"
+    :dare(grade, some(highest)) => "run 2 plant climb {highest} dare {grade.print}"
+    :dare(grade, none) => "run 2 plant dare {grade.print}"
     :rounds(n, body) => "repeat {n} [{spell(body)}]"
   })
 
@@ -109,6 +112,37 @@ fn Model.go(edit self, hands: Int) {
   @here.y += F64(hands) * F64(@here.turned).to_radians().sin()
 }
 
+fn Model.spare(self, paces: Int, climb: Int) -> Int {
+  @legs * 150 * paces / (paces + 5) - 3000 - 97 * climb
+}
+
+fn Model.leap(edit self, paces: Int, climb: Int) {
+  @jumps.push((@legs, paces, climb))
+  @paces = 0
+  @go(24)
+  @spots.push(@here)
+  @go(24 + climb)
+  if @spare(paces, climb) < 0 { @ending = :fell }
+}
+
+// A dare's run and climb. They're tried in the order that breaks a tie.
+fn Model.pick(self, gathered: Int, highest: Int, grade: Closeness) -> (Int, Int) {
+  (low, high) = [(1300, 99_999), (800, 1299), (400, 799), (50, 399), (0, 49)][Int(grade)]
+  var picked = (gathered, 0), nearest = 99_999
+  for climb in reverse 0..=highest {
+    for paces in 0..=gathered {
+      spare = @spare(paces, climb)
+      distance = (spare - spare.clamp(low, high)).abs()
+      if spare >= 0 and distance < nearest {
+        picked = (paces, climb)
+        nearest = distance
+      }
+    }
+  }
+
+  picked
+}
+
 fn Model.act(edit self, phrases: [Phrase]) {
   for phrase in phrases {
     if @ending != :finished { return }
@@ -125,13 +159,13 @@ fn Model.act(edit self, phrases: [Phrase]) {
       :veer(degrees) => @here.turned += degrees
       :flip => @here.flips += 1
       :plant(n) => {
-        paces = min(@paces + 5, 40)
-        @jumps.push((@legs, paces, 7 * n))
-        @paces = 0
-        @go(3 * 5 + 24)
-        @spots.push(@here)
-        @go(24 + 7 * n)
-        if @legs * 150 * paces / (paces + 5) < 3000 + 97 * 7 * n { @ending = :fell }
+        @go(3 * 5)
+        @leap(min(@paces + 5, 40), 7 * n)
+      }
+      :dare(grade, highest) => {
+        @go(3 * 2)
+        (paces, climb) = @pick(min(@paces + 2, 40), highest else 100, grade)
+        @leap(paces, climb)
       }
       :rounds(n, body) => for round in 0..n {
         if round > 0 and @ending == :finished {
@@ -168,6 +202,18 @@ test "nested repeats match a simple model" (phrases: List<Phrase>, legs: Legs) {
 test "a repeat carries the vaulter's place, run, heading and side into its next round" {
   body: List<Phrase> = [:sprint(4), :plant(1), :veer(-100), :flip, :amble(-9), :sprint(1)]
   check_against_model([:veer(7), :rounds(3, [:rounds(3, body), :flip]), :plant(1)], each(100, 61))
+}
+
+test "a dare holds back without moving the pole, and keeps no speed for the next jump" {
+  trip = trip_of("run 40 plant dare flower plant")
+  expect trip.plantings.map(planting => (Int(planting.jump.run_up), planting.dared))
+    == [(35, :close), (0, none)]
+  expect is_near(trip.plantings[0].foot, 144.0, 0.0) and is_near(trip.plantings[1].foot, 292.0, 0.0)
+}
+
+test "a dare chooses afresh as the legs tire, until nothing crosses" {
+  body: List<Phrase> = [:sprint(each(1, 6)), :dare(each(Closeness.all), each(0, 30, 100)), :veer(9)]
+  check_against_model([:rounds(6, [:rounds(6, body)])], 80)
 }
 
 test "legs give out just when a repeat would tire them to 0" {
