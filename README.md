@@ -31,6 +31,8 @@ The vaulter starts out facing right, with legs of 100. `#` begins a comment.
 | `turn N` | Turns N degrees to the right, or to the left if N is negative. |
 | `flip` | Opens the next fans on the other side. At first they open to the vaulter's left. |
 | `repeat N [ … ]` | Does the words N times. The legs lose 2 each time it goes round again. |
+| `figure NAME [ … ]` | Names the words, and does nothing yet. |
+| `NAME` | Does the figure's words, and comes back to where they began. |
 
 A pace is 3 hands. The pole is planted 24 hands ahead, and the vaulter lands 24 + climb hands beyond it.
 
@@ -56,6 +58,14 @@ Holding back only costs speed, so the pole is planted in the same place. Of the 
 the vaulter takes those in the print's range or else nearest to it, then the highest climb, and then
 the shortest run. If none crosses, it's a fall, with the whole run and no climb. `--jumps` shows the
 chosen run and climb, and ends the line with `(dared flower)` or `(missed flower)`.
+
+## Figures
+After a figure, the vaulter is back where that use began, with the same heading and side, and no
+speed. Speed gathered before it carries in. Using a figure doesn't tire the legs, but its repeats do,
+for good. A fall inside it ends the whole route, and so do legs that give out.
+
+A name is letters from a to z. It can be a print's name, but not a word of the language. A figure is
+defined once, outside all brackets, and before any use. It may use earlier figures, but not itself.
 
 ## Examples
 | In examples/ | |

@@ -37,7 +37,7 @@ fn read_source(file: Path?) -> Source {
   Source { bytes: redirected.read_all(), stat: redirected.stat() }
 }
 
-fn read_route(bytes: [u8]) -> List<route.Step> {
+fn read_route(bytes: [u8]) -> route.Route {
   text = bytes.utf8() else fail Failure.unreadable("the route isn't UTF-8 text")
   route.parse(text) catch mistake { fail Failure.bad_route(mistake) }
 }

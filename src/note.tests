@@ -36,7 +36,7 @@ test "a fall's note has its true numbers, and advice that works" (jump: Jump) {
   momentum = jump.legs * 150 * jump.run_up / (jump.run_up + 5)
   needed = 3000 + 97 * jump.climb
   run_up: route.Step = if jump.run_up == 0 { :walk(1) } else { :run(jump.run_up) }
-  words = summary(trip.follow([run_up, :jump(jump.climb)], jump.legs))
+  words = summary(trip.follow(route.Route { steps: [run_up, :jump(jump.climb)] }, jump.legs))
   expect words.starts_with("Mud! Jump 1 stalled ") == (momentum < needed)
   if momentum >= needed { return }
 
@@ -100,4 +100,11 @@ test first_line {
 test "each print can be dared by its name" {
   print = each("spokes", "buds", "flower", "crown", "whisker")
   expect first_line("run 14 plant dare {print}").ends_with(" to spare (dared {print})")
+}
+
+test "a dare in a figure falls only once nothing would cross" {
+  lines = jump_lines(trip_of("figure hop [ run 6 plant dare flower ]\nrepeat 50 [ hop turn 11 ]\n"))
+  expect lines.size == 33
+  expect lines[32]
+    == "jump 33: legs 36, run 6, climb 0, 30 spokes: stalled 10.8° short of upright, with 2945 of the 3000 momentum it needed (missed flower)"
 }

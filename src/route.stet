@@ -3,12 +3,17 @@ import ./vault
 
 const most_paces = 1000
 
+const vocabulary: List<Text> = [
+  "run", "walk", "plant", "climb", "dare", "turn", "flip", "repeat", "figure",
+]
+
 pub type Paces = Int where 1 <= it <= most_paces
 pub type SignedPaces = Int where -most_paces <= it <= most_paces
 pub type Degrees = Int where 0 <= it < 360
 pub type Rounds = Int where it >= 1
 
-// A route is a flat list of these, with a repeat's body between its `repeat` and its `again`.
+// A route or a figure is a flat list of these, with a repeat's body between its `repeat` and its
+// `again`.
 pub type Step =
   | run(Paces)
   | walk(SignedPaces)
@@ -18,12 +23,25 @@ pub type Step =
   | flip
   | repeat(Rounds)
   | again
+  | use(figure: Size)  // Figures are numbered in the order that they're defined.
+
+pub data Route { steps: List<Step>, figures: List<List<Step>> = [] }
+
+// A route's parts are its figures, and last of all its own steps.
+pub fn Route.part(self, number: Size) -> [Step] {
+  if number < @figures.size { @figures[number] } else { @steps }
+}
+
+// The figures that are defined so far.
+type Names = Map<Text, Size>
 
 pub data Mistake { line: Int, message: Text }
 
 data Word { text: Str, line: Int }
 
 fn Word.mistake(self, message: Str) -> Mistake { Mistake { line: @line, message } }
+
+fn Word.unclosed(self) -> Mistake { @mistake("this `{@text}` has no closing ]") }
 
 fn split_words(source: Str) -> Deque<Word> {
   var words = Deque<Word>()
@@ -89,7 +107,7 @@ fn read_plant(edit words: Deque<Word>) -> Step {
   :dare(climb else vault.highest_climb, grade)
 }
 
-fn read_step(edit words: Deque<Word>, verb: Word) -> Step {
+fn read_step(edit words: Deque<Word>, verb: Word, names: Names) -> Step {
   match verb.text {
     "run" => :run(read_paces(edit words, verb, 1))
     "walk" => :walk(read_paces(edit words, verb, -most_paces))
@@ -114,9 +132,13 @@ fn read_step(edit words: Deque<Word>, verb: Word) -> Step {
       :repeat(rounds)
     }
     "]" => :again
-    else => fail verb.mistake(
-      "the vaulter doesn't know `{verb.text}`, only run, walk, plant, climb, dare, turn, flip and repeat"
-    )
+    "figure" => fail verb.mistake("a `figure` is defined outside all brackets")
+    else => {
+      figure = names.get(verb.text) else fail verb.mistake(
+        "the vaulter doesn't know `{verb.text}`, only {vocabulary.join(", ")} and the figures defined so far"
+      )
+      :use(figure)
+    }
   }
 }
 
@@ -130,26 +152,79 @@ pub spec fn is_paired(steps: [Step]) -> Bool {
   depth(steps) == 0 and every end in 0..=steps.size { depth(steps[..end]) >= 0 }
 }
 
-pub fn parse(source: Str) -> List<Step> {
-  claim if succeeds { is_paired(result) }
+// The steps are paired, and use only the first `known` figures.
+pub spec fn can_follow(steps: [Step], known: Int) -> Bool {
+  is_paired(steps) and every step in steps {
+    if step is :use(figure) { figure < known }
+  }
+}
+
+// No figure uses itself, or a later one.
+pub spec fn Route.is_sound(self) -> Bool {
+  every part in 0..=@figures.size { can_follow(@part(part), part) }
+}
+
+// The steps so far of a figure, or of the route itself.
+type Draft { steps: List<Step> = [], open_repeats: List<Word> = [] }
+  claim @open_repeats.size == depth(@steps)
+  claim every end in 0..=@steps.size { depth(@steps[..end]) >= 0 }
+
+fn Draft.add(edit self, verb: Word, step: Step) {
+  from verb
+
+  if step is :repeat(_) { @open_repeats.push(verb) }
+  if step is :again and @open_repeats.pop() is none {
+    fail verb.mistake("this ] closes no `repeat`")
+  }
+
+  @steps.push(step)
+}
+
+// Reads the name and the [ that follow `figure`.
+fn read_name(edit words: Deque<Word>, verb: Word, names: Names) -> Text {
+  wanted = "`figure` needs a name of letters from a to z"
+  word = words.pop_front() else fail verb.mistake(wanted)
+  name = word.text
+  if not name.bytes.all(byte => byte is 'a'..='z') { fail word.mistake("{wanted}, not `{name}`") }
+  if vocabulary.any(taken => taken == name) {
+    fail word.mistake("`{name}` is a word of the language, so it can't name a figure")
+  }
+
+  if names.has(name) { fail word.mistake("there's already a figure named `{name}`") }
+  if words.pop_front()?.text != "[" { fail verb.mistake("`figure {name}` needs its words in [ ]") }
+  name
+}
+
+// Reads a figure's words, and its closing ].
+fn read_figure(edit words: Deque<Word>, opener: Word, name: Str, names: Names) -> List<Step> {
+  var draft = Draft {}
+  while words.pop_front() is some(verb) {
+    if verb.text == "]" and draft.open_repeats.is_empty() { return draft.steps }
+    if verb.text == name { fail verb.mistake("the figure `{name}` can't use itself") }
+    draft.add(verb, read_step(edit words, verb, names))
+  }
+
+  innermost = draft.open_repeats.last() else opener
+  fail innermost.unclosed()
+}
+
+pub fn parse(source: Str) -> Route {
+  claim if succeeds { result.is_sound() }
 
   // `lines` ends a line only at LF, and a comment mustn't run on past a lone CR.
   text = source.replace("\r\n", "\n").replace("\r", "\n")
-  var words = split_words(text), steps = List<Step>(), open_repeats = List<Word>()
+  var words = split_words(text), draft = Draft {}, figures = List<List<Step>>(), names = Names()
   while words.pop_front() is some(verb) {
-    invariant open_repeats.size == depth(steps)
-    invariant every end in 0..=steps.size { depth(steps[..end]) >= 0 }
-
-    step = read_step(edit words, verb)
-    if step is :repeat(_) { open_repeats.push(verb) }
-    if step is :again and open_repeats.pop() is none {
-      fail verb.mistake("this ] closes no `repeat`")
+    if verb.text == "figure" and draft.open_repeats.is_empty() {
+      name = read_name(edit words, verb, names)
+      steps = read_figure(edit words, verb, name, names)
+      names[name] = figures.size
+      figures.push(steps)
+    } else {
+      draft.add(verb, read_step(edit words, verb, names))
     }
-
-    steps.push(step)
   }
 
-  if open_repeats.last() is some(verb) { fail verb.mistake("this `repeat` has no closing ]") }
-
-  steps
+  if draft.open_repeats.last() is some(verb) { fail verb.unclosed() }
+  Route { steps: draft.steps, figures }
 }

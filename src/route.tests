@@ -4,17 +4,18 @@ fn complaint(source: Str) -> Text {
 }
 
 test "every word is read" {
-  expect parse("run 8 plant climb 30 turn -90 walk -2 flip repeat 3 [ plant ]")
+  expect parse("run 8 plant climb 30 turn -90 walk -2 flip repeat 3 [ plant ]").steps
     == [:run(8), :jump(30), :turn(270), :walk(-2), :flip, :repeat(3), :jump(0), :again]
 }
 
 test "comments, line ends and tight brackets don't matter" {
-  expect parse("\u{feff}repeat 2[plant # één ]\r\n\tclimb 4]") == [:repeat(2), :jump(4), :again]
-  expect parse("# nothing\n").is_empty()
+  expect parse("\u{feff}repeat 2[plant # één ]\r\n\tclimb 4]").steps
+    == [:repeat(2), :jump(4), :again]
+  expect parse("# nothing\n").steps.is_empty()
 }
 
 test "a comment ends at a lone carriage return" {
-  expect parse("# a whisker\rrun 14 plant climb 83\r") == [:run(14), :jump(83)]
+  expect parse("# a whisker\rrun 14 plant climb 83\r").steps == [:run(14), :jump(83)]
 }
 
 table LineEnd | text: Str {
@@ -31,12 +32,12 @@ test "every line is read and counted, however the lines end" (lines: List<Line>)
     source.add("run {line.paces}{if line.has_comment { " # flip" } else { "" }}{line.end.text}")
   }
 
-  expect parse(source) == lines.map(line => Step.run(line.paces))
+  expect parse(source).steps == lines.map(line => Step.run(line.paces))
   expect complaint(source + "]") == "{lines.size + 1}: this ] closes no `repeat`"
 }
 
 test "numbers are accepted up to their limits, and no further" {
-  expect parse("run 1 run 1000 walk -1000 plant climb 100 turn 725")
+  expect parse("run 1 run 1000 walk -1000 plant climb 100 turn 725").steps
     == [:run(1), :run(1000), :walk(-1000), :jump(100), :turn(5)]
   source = each(
     "run 0",
@@ -60,13 +61,14 @@ test "a mistake names its line and what's wrong" {
   expect complaint("repeat 2 [\nrepeat 3 [ ]") == "1: this `repeat` has no closing ]"
   expect complaint("flip ]") == "1: this ] closes no `repeat`"
   expect complaint("zwém")
-    == "1: the vaulter doesn't know `zwém`, only run, walk, plant, climb, dare, turn, flip and repeat"
+    == "1: the vaulter doesn't know `zwém`, only run, walk, plant, climb, dare, turn, flip, repeat, figure and the figures defined so far"
 }
 
 test "a dare may climb as high as its `climb`, or to 100 if it has none" {
-  expect parse("plant dare spokes plant climb 0 dare buds plant\nclimb 7 # hm\ndare\nflower")
+  expect parse("plant dare spokes plant climb 0 dare buds plant\nclimb 7 # hm\ndare\nflower").steps
     == [:dare(100, :easy), :dare(0, :brisk), :dare(7, :close)]
-  expect parse("plant dare crown plant dare whisker") == [:dare(100, :narrow), :dare(100, :whisker)]
+  expect parse("plant dare crown plant dare whisker").steps
+    == [:dare(100, :narrow), :dare(100, :whisker)]
 }
 
 test "a dare needs a print, and goes right after its plant" {
@@ -77,6 +79,57 @@ test "a dare needs a print, and goes right after its plant" {
   expect complaint("{each("", "plant flip", "plant dare buds", "repeat 2 [ plant ]")}\ndare buds")
     == "2: there's no jump to dare: `dare` goes right after `plant` or `plant climb N`"
   expect complaint("plant dare buds climb 3").starts_with("1: there's no pole to climb")
+}
+
+test "a figure names some words, which may use earlier figures" {
+  expect parse("flip figure a[] figure flower [ a repeat 2 [ plant dare flower ] ] flower a")
+    == Route {
+      steps: [:flip, :use(1), :use(0)],
+      figures: [[], [:use(0), :repeat(2), :dare(100, :close), :again]],
+    }
+}
+
+test "a figure's name is letters from a to z" {
+  wanted = "`figure` needs a name of letters from a to z"
+  expect complaint("flip\nfigure\n") == "2: {wanted}"
+  name = each("Petal", "p2", "a-b", "a_b", "één", "7", "[", "]")
+  expect complaint("figure\n{name} [ ]") == "2: {wanted}, not `{name}`"
+}
+
+test "a print can name a figure, but a word of the language can't" {
+  word = each("run", "walk", "plant", "climb", "dare", "turn", "flip", "repeat", "figure")
+  expect complaint("figure {word} [ ]")
+    == "1: `{word}` is a word of the language, so it can't name a figure"
+  name = each("spokes", "buds", "flower", "crown", "whisker", "runs", "az")
+  expect parse("figure {name} [ ] {name}").steps == [:use(0)]
+}
+
+test "a figure is defined once, outside all brackets, and before any use" {
+  expect complaint("figure a [ ]\nfigure a [ ]") == "2: there's already a figure named `a`"
+  expect complaint("{each("repeat 2 [", "figure a [", "figure a [ repeat 2 [")}\nfigure b [ ] ]")
+    == "2: a `figure` is defined outside all brackets"
+  expect complaint("{each("b", "figure a [ b ]")}\nfigure b [ ]")
+    .starts_with("1: the vaulter doesn't know `b`")
+  expect complaint("figure coil [ run 10 plant\n  {each("coil", "repeat 1 [ coil ]")} ]")
+    == "2: the figure `coil` can't use itself"
+}
+
+test "a figure needs its brackets, and has no mistakes even if it's unused" {
+  expect complaint("figure a\nflip") == "1: `figure a` needs its words in [ ]"
+  expect complaint("figure a [\nrepeat 2 [ ]") == "1: this `figure` has no closing ]"
+  expect complaint("figure a [\nrepeat 2 [") == "2: this `repeat` has no closing ]"
+  expect complaint("figure a [ ]\n]") == "2: this ] closes no `repeat`"
+  expect complaint("figure a [\nrun 0 ]").starts_with("2: `run` needs")
+}
+
+test "a climb or a dare can't reach a plant across a figure's edge" {
+  tail = each("climb 3", "dare buds")
+  source = each(
+    "figure a [ plant ] a\n{tail}",
+    "plant figure a [\n{tail} ] a",
+    "plant figure a [ ]\n{tail}",
+  )
+  expect complaint(source).starts_with("2: there's no ")
 }
 
 test "any text is read or refused, and never panics" (source: Text) { _ = complaint(source) }

@@ -1,7 +1,7 @@
 // Sends the vaulter along a route, and records each jump.
 import ./dare
 import ./plane { Point }
-import ./route { Degrees, Step }
+import ./route { Degrees, Route, Step }
 import ./vault { Closeness, Jump, Legs }
 
 pub const tiring = 2  // The strength that's lost each time that a repeat goes round again.
@@ -58,8 +58,20 @@ fn Vaulter.dare(edit self, highest: vault.Climb, grade: Closeness) -> Planting {
   Planting { ..@jump(chosen.climb), dared: grade }
 }
 
+// Ends a figure that began at `start`.
+fn Vaulter.come_back(edit self, start: Vaulter) {
+  claim identical(@position, start.position)
+  claim @heading == start.heading and @is_flipped == start.is_flipped
+  claim @run_up == 0 and @legs == old @legs
+
+  self = Vaulter { ..start, legs: @legs, run_up: 0 }
+}
+
 // A repeat that's under way.
 data Loop { body: Size, rounds_left: route.Rounds }
+
+// A figure that's under way: how the vaulter stood as it began, and where to go on from afterward.
+data Use { start: Vaulter, part: Size, at: Size, loops: List<Loop> }
 
 // Whether the step is a `plant` with the planting's dare, and with its climb or room for it.
 spec fn asks_for(step: Step, planting: Planting) -> Bool {
@@ -71,8 +83,8 @@ spec fn asks_for(step: Step, planting: Planting) -> Bool {
 }
 
 // It uses no clock or chance, so the same route on the same legs always makes the same trip.
-pub fn follow(steps: [Step], legs: Legs) -> Trip uses nothing {
-  proved require route.is_paired(steps)
+pub fn follow(plan: Route, legs: Legs) -> Trip uses nothing {
+  proved require plan.is_sound()
   claim terminates
   claim never panics
   claim every at in 0..result.plantings.size - 1 {
@@ -80,14 +92,21 @@ pub fn follow(steps: [Step], legs: Legs) -> Trip uses nothing {
   }
 
   // Only a `plant` leaves anything to print.
-  claim every planting in result.plantings { steps.any(step => asks_for(step, planting)) }
+  claim every planting in result.plantings {
+    any part in 0..=plan.figures.size { plan.part(part).any(step => asks_for(step, planting)) }
+  }
 
   var vaulter = Vaulter { legs }, plantings = List<Planting>(), loops = List<Loop>(), at: Size = 0
-  while at < steps.size {
-    decreases (vaulter.legs, steps.size - at)
-    invariant loops.size == route.depth(steps[..at])
-    invariant every outer, open in loops {
-      open.body <= steps.size and route.depth(steps[..open.body]) == outer + 1
+  var part: Size = plan.figures.size, under_way = List<Use>()
+  loop {
+    steps = plan.part(part)
+    if at == steps.size {
+      done = under_way.pop() else break
+      vaulter.come_back(done.start)
+      part = done.part
+      at = done.at
+      loops = done.loops
+      continue
     }
 
     step = steps[at]
@@ -99,6 +118,12 @@ pub fn follow(steps: [Step], legs: Legs) -> Trip uses nothing {
       :flip => vaulter.is_flipped = not vaulter.is_flipped
       :jump(climb) => plantings.push(vaulter.jump(climb))
       :dare(highest, grade) => plantings.push(vaulter.dare(highest, grade))
+      :use(figure) => {
+        under_way.push(Use { start: vaulter, part, at, loops })
+        part = figure
+        at = 0
+        loops = []
+      }
       :repeat(rounds) => loops.push(Loop { body: at, rounds_left: rounds })
       :again => {
         current = loops.pop() else panic("each `again` has its `repeat`")

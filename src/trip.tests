@@ -60,9 +60,32 @@ test "the same jump with the same strength ends the same way anywhere" (
 ) {
   if jump.run_up == 0 { return }
   steps: List<Step> = [:walk(-7), :turn(degrees), :flip, :run(jump.run_up), :jump(jump.climb)]
-  trip = follow(steps, jump.legs)
+  trip = follow(Route { steps }, jump.legs)
   expect trip.plantings.map(planting => planting.jump) == [jump]
-  expect trip.ending == follow(steps[3..], jump.legs).ending
+  expect trip.ending == follow(Route { steps: steps[3..] }, jump.legs).ending
+}
+
+test "a figure does nothing until it's used" {
+  expect trip_of("run 9 figure a [ walk 5 flip repeat 99 [ plant ] ] plant").plantings
+    == trip_of("run 9 plant").plantings
+}
+
+test "speed carries into a figure, but never out of one" {
+  trip = trip_of("figure flower [ plant dare flower repeat 3 [ run 9 ] ] run 14 flower plant")
+  expect trip.plantings.map(planting => planting.jump)
+    == [Jump { legs: 100, run_up: 14, climb: 78 }, Jump { legs: 96, run_up: 0, climb: 0 }]
+  expect trip_of("figure rest [ ] run 14 rest plant").plantings[0].jump.run_up == 0
+}
+
+test "using a figure doesn't tire the legs, but its repeats do, for good" {
+  expect legs_of("figure a [ run 9 plant ] a a a") == [100, 100, 100]
+  expect legs_of("figure a [ repeat 2 [ run 9 plant ] ] a a run 9 plant") == [100, 98, 98, 96, 96]
+}
+
+test "falling or wearing out inside a figure ends the whole route" {
+  (words, ending) = each(("plant", Ending.fell), ("run 9 plant repeat 99 [ ]", Ending.worn_out))
+  trip = trip_of("figure a [ {words} ] figure b [ a run 9 plant ] repeat 2 [ b ] run 9 plant")
+  expect trip.plantings.size == 1 and trip.ending == ending
 }
 
 // A route as a tree, to compare `follow` with a plain reading of the README.
@@ -75,11 +98,13 @@ type Phrase =
   | plant(Small)
   | dare(Closeness, highest: vault.Climb?)
   | rounds(Small, List<Phrase>)
+  | figure(List<Phrase>, is_used_twice: Bool)
 
 type Signed = Int where -1000 <= it <= 1000
 type Small = Int where 1 <= it <= 6
 
-fn spell(phrases: [Phrase]) -> Text {
+// Adds the figures that the phrases use to `figures`, each with a longer name than the last.
+fn spell(phrases: [Phrase], edit figures: List<Text>) -> Text {
   words: List<Text> = phrases.map(phrase => match phrase {
     :sprint(n) => "run {3 * n}"
     :stroll => "walk -1 turn 50"
@@ -89,10 +114,22 @@ fn spell(phrases: [Phrase]) -> Text {
     :plant(n) => "run 5 plant climb {7 * n}"
     :dare(grade, some(highest)) => "run 2 plant climb {highest} dare {grade.print}"
     :dare(grade, none) => "run 2 plant dare {grade.print}"
-    :rounds(n, body) => "repeat {n} [{spell(body)}]"
+    :rounds(n, body) => "repeat {n} [{spell(body, edit figures)}]"
+    :figure(body, is_used_twice) => {
+      inside = spell(body, edit figures)
+      name = "f".repeat(figures.size + 1)
+      figures.push("figure {name} [{inside}]\n")
+      if is_used_twice { "{name} {name}" } else { name }
+    }
   })
 
   words.join("\n")
+}
+
+fn route_of(phrases: [Phrase]) -> Route {
+  var figures = List<Text>()
+  words = spell(phrases, edit figures)
+  route.parse(figures.join("") + words)
 }
 
 // Where a pole was planted, after turns that total `turned` degrees and after `flips` flips.
@@ -175,6 +212,12 @@ fn Model.act(edit self, phrases: [Phrase]) {
 
         @act(body)
       }
+      :figure(body, is_used_twice) => for _ in 0..if is_used_twice { 2 } else { 1 } {
+        began = @here
+        @act(body)
+        @here = began
+        @paces = 0
+      }
     }
   }
 }
@@ -182,7 +225,7 @@ fn Model.act(edit self, phrases: [Phrase]) {
 fn check_against_model(phrases: [Phrase], legs: Legs) {
   var model = Model { legs }
   model.act(phrases)
-  trip = follow(route.parse(spell(phrases)), legs)
+  trip = follow(route_of(phrases), legs)
   jumps = trip.plantings.map(planting => planting.jump)
   expect jumps.map(jump => (Int(jump.legs), Int(jump.run_up), Int(jump.climb))) == model.jumps
   expect trip.ending == model.ending
@@ -194,7 +237,7 @@ fn check_against_model(phrases: [Phrase], legs: Legs) {
   }
 }
 
-test "nested repeats match a simple model" (phrases: List<Phrase>, legs: Legs) {
+test "nested repeats and figures match a simple model" (phrases: List<Phrase>, legs: Legs) {
   check_against_model(phrases, 100)
   check_against_model(phrases, legs)
 }
@@ -202,6 +245,31 @@ test "nested repeats match a simple model" (phrases: List<Phrase>, legs: Legs) {
 test "a repeat carries the vaulter's place, run, heading and side into its next round" {
   body: List<Phrase> = [:sprint(4), :plant(1), :veer(-100), :flip, :amble(-9), :sprint(1)]
   check_against_model([:veer(7), :rounds(3, [:rounds(3, body), :flip]), :plant(1)], each(100, 61))
+}
+
+test "figures and repeats nest in each other, and each figure comes back to its own start" {
+  inner: List<Phrase> = [:veer(31), :rounds(2, [:sprint(3), :plant(1), :flip]), :flip, :sprint(2)]
+  outer: List<Phrase> = [
+    :amble(7),
+    :veer(-100),
+    :flip,
+    :rounds(2, [:sprint(1), :figure(inner, true), :stroll]),
+    :dare(:narrow, none),
+  ]
+  check_against_model([:veer(7), :rounds(3, [:figure(outer, false), :plant(1)])], each(100, 61))
+}
+
+test "whatever a figure does, the next jump is in exactly the same place" (
+  body: List<Phrase>,
+  degrees: Signed,
+  paces: Signed,
+) {
+  before: List<Phrase> = [:veer(degrees), :amble(paces), :flip]
+  trip = follow(route_of(before + [:figure(body, false), :plant(1)]), 100)
+  if follow(route_of(body), 100).ending != :finished { return }
+  last = trip.plantings[trip.plantings.size - 1]
+  plain = follow(route_of(before + [:plant(1)]), last.jump.legs)
+  expect plain.plantings == [last]
 }
 
 test "a dare holds back without moving the pole, and keeps no speed for the next jump" {
@@ -232,7 +300,22 @@ table Token | text: Str {
 }
 
 test "any jumble of words is refused or followed" (tokens: List<Token>) {
-  steps = route.parse(tokens.map(token => token.text).join(" ")) catch _ { return }
-  expect follow(steps, 100).plantings.is_empty() == not tokens.has(:plant)
-    or follow(steps, 100).ending == :worn_out
+  plan = route.parse(tokens.map(token => token.text).join(" ")) catch _ { return }
+  expect follow(plan, 100).plantings.is_empty() == not tokens.has(:plant)
+    or follow(plan, 100).ending == :worn_out
+}
+
+table FigureToken | text: Str {
+  define_a        | "figure a ["
+  define_b        | "figure b ["
+  use_a           | "a"
+  use_b           | "b"
+  open            | "repeat 2 ["
+  close           | "]"
+  jump            | "run 9 plant dare crown"
+}
+
+test "any jumble of figures is refused or followed" (tokens: List<FigureToken>) {
+  plan = route.parse(tokens.map(token => token.text).join(" ")) catch _ { return }
+  expect tokens.has(:jump) or follow(plan, 100).plantings.is_empty()
 }
