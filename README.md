@@ -67,6 +67,9 @@ for good. A fall inside it ends the whole route, and so do legs that give out.
 A name is letters from a to z. It can be a print's name, but not a word of the language. A figure is
 defined once, outside all brackets, and before any use. It may use earlier figures, but not itself.
 
+A route may have 500 uses at most, counted as if each were written out in full, with the uses inside
+it. A repeat's words count once, and a figure that's never used counts nothing.
+
 ## Examples
 | In examples/ | |
 |-|-|

@@ -83,6 +83,19 @@ test "the command prints a trip's whole cloth, and its note" with scenarios {
   })
 }
 
+test "a mistake in a dare or a figure leaves no cloth" with scenarios {
+  source = each(
+    "plant\ndare",
+    "figure coil [ run 10 plant\n  coil ]\nrun 14 plant\n",
+    "figure a [] {"a ".repeat(500)}\na",
+  )
+  with_tool(() => {
+    refused = run_command("-o cloth.svg", input: source)
+    expect refused.exit_code == 1 and refused.stderr.starts_with("canal: line 2: ")
+    expect refused.stdout == "" and read_file("cloth.svg") is none
+  })
+}
+
 test "bad input is refused, and nothing is printed" with scenarios {
   with_tool(() => {
     expect run_command("", input: "run 9\n]")

@@ -2,6 +2,7 @@
 import ./vault
 
 const most_paces = 1000
+const most_uses = 500
 
 const vocabulary: List<Text> = [
   "run", "walk", "plant", "climb", "dare", "turn", "flip", "repeat", "figure",
@@ -208,20 +209,36 @@ fn read_figure(edit words: Deque<Word>, opener: Word, name: Str, names: Names) -
   fail innermost.unclosed()
 }
 
+// How many uses a step comes to when it's written out in full, given that of each figure.
+fn uses_in(step: Step, uses_of: [Int]) -> Int {
+  if step is :use(figure) { uses_of[figure] } else { 0 }
+}
+
 pub fn parse(source: Str) -> Route {
   claim if succeeds { result.is_sound() }
 
   // `lines` ends a line only at LF, and a comment mustn't run on past a lone CR.
   text = source.replace("\r\n", "\n").replace("\r", "\n")
   var words = split_words(text), draft = Draft {}, figures = List<List<Step>>(), names = Names()
+  var uses = 0, uses_of = List<Int>()
   while words.pop_front() is some(verb) {
     if verb.text == "figure" and draft.open_repeats.is_empty() {
       name = read_name(edit words, verb, names)
       steps = read_figure(edit words, verb, name, names)
       names[name] = figures.size
+
+      // A count can double with each figure, so it stops once it's too many for any route.
+      uses_of.push(min(1 + steps.sum(step => uses_in(step, uses_of)), most_uses + 1))
       figures.push(steps)
     } else {
-      draft.add(verb, read_step(edit words, verb, names))
+      step = read_step(edit words, verb, names)
+      draft.add(verb, step)
+      uses += uses_in(step, uses_of)
+      if uses > most_uses {
+        fail verb.mistake(
+          "this `{verb.text}` takes the route over {most_uses} uses of figures, counting those inside them"
+        )
+      }
     }
   }
 

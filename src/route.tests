@@ -132,4 +132,69 @@ test "a climb or a dare can't reach a plant across a figure's edge" {
   expect complaint(source).starts_with("2: there's no ")
 }
 
+fn too_many(line: Int, name: Str) -> Text {
+  "{line}: this `{name}` takes the route over 500 uses of figures, counting those inside them"
+}
+
+test "a route may have 500 uses, with a repeat's counted once and an unused figure's not at all" {
+  full = """
+    figure step [ turn 1 ]
+    figure ten [ step step step step step step step step step ]
+    figure hundred [ ten ten ten ten ten ten ten ten ten step step step step step step step step step ]
+    figure unused [ hundred hundred hundred hundred hundred hundred ]
+    repeat 3 [ hundred hundred hundred hundred hundred ]
+    run 14 plant climb 70
+    """
+  expect complaint(full) == "accepted"
+  expect complaint("{full}\nstep\nstep") == too_many(7, "step")
+  expect complaint("{full} plant repeat 1 [\nten ]") == too_many(7, "ten")
+}
+
+test "one use can be all 500, or one too many" {
+  expect complaint("figure a [] figure b [ {"a ".repeat(499)}] b") == "accepted"
+  expect complaint("figure a [] figure b [ {"a ".repeat(500)}]\nb") == too_many(2, "b")
+}
+
+fn name_of(number: Int) -> Text { "f".repeat(number + 1) }
+
+test "a vast count is a mistake on the line of its use, and no mistake if it's unused" {
+  var source = "figure f [ ]\n"
+  for number in 1..70 {
+    source.add("figure {name_of(number)} [ {name_of(number - 1)} {name_of(number - 1)} ]\n")
+  }
+
+  expect complaint(source + "run 14 plant\n") == "accepted"
+  expect complaint(source + "run 14 plant\n{name_of(69)}\n") == too_many(72, name_of(69))
+}
+
+// Some uses in a repeat, of the figure that's `back` before the latest.
+data Burst { back: Few, times: Few }
+type Few = Int where 0 <= it <= 7
+type Bursts = List<Burst> where it.size <= 4
+
+fn figures_used(bursts: [Burst], known: Int) -> List<Int> {
+  bursts.flat_map(burst => List.filled(burst.times, max(known - 1 - burst.back / 4, 0)))
+}
+
+test "uses are counted as if they were written out" (bodies: [Bursts; 4], own: Bursts) {
+  // Each figure is written out as an x for each use.
+  var source = "figure f [ ]", written: List<Text> = ["x"]
+  for body in bodies {
+    used = figures_used(body, written.size)
+    inside = used.map(number => "repeat 3 [ {name_of(number)} ]").join(" ")
+    source.add(" figure {name_of(written.size)} [ {inside} ]")
+    written.push("x" + used.map(number => written[number]).join(""))
+  }
+
+  var whole = "", wanted = "accepted"
+  for index, number in figures_used(own, written.size) {
+    source.add("\n{name_of(number)}")
+    if whole.size > 500 { continue }
+    whole.add(written[number])
+    if whole.size > 500 { wanted = too_many(index + 2, name_of(number)) }
+  }
+
+  expect complaint(source) == wanted
+}
+
 test "any text is read or refused, and never panics" (source: Text) { _ = complaint(source) }

@@ -88,6 +88,16 @@ test "falling or wearing out inside a figure ends the whole route" {
   expect trip.plantings.size == 1 and trip.ending == ending
 }
 
+test "figures can be 500 deep" {
+  var source = "figure f [ run 9 plant ]"
+  for size in 2..=500 {
+    source.add(" figure {"f".repeat(size)} [ turn 1 {"f".repeat(size - 1)} ]")
+  }
+
+  trip = trip_of("{source} {"f".repeat(500)} run 9 plant")
+  expect trip.plantings.map(planting => Int(planting.heading)) == [499 % 360, 0]
+}
+
 // A route as a tree, to compare `follow` with a plain reading of the README.
 type Phrase =
   | sprint(Small)
@@ -130,6 +140,14 @@ fn route_of(phrases: [Phrase]) -> Route {
   var figures = List<Text>()
   words = spell(phrases, edit figures)
   route.parse(figures.join("") + words)
+}
+
+fn uses_in(phrases: [Phrase]) -> Int {
+  phrases.sum(phrase => match phrase {
+    :rounds(_, body) => uses_in(body)
+    :figure(body, is_used_twice) => (1 + uses_in(body)) * if is_used_twice { 2 } else { 1 }
+    else => 0
+  })
 }
 
 // Where a pole was planted, after turns that total `turned` degrees and after `flips` flips.
@@ -223,6 +241,11 @@ fn Model.act(edit self, phrases: [Phrase]) {
 }
 
 fn check_against_model(phrases: [Phrase], legs: Legs) {
+  if uses_in(phrases) > 500 {
+    expect route_of(phrases) fails route.Mistake { .. }
+    return
+  }
+
   var model = Model { legs }
   model.act(phrases)
   trip = follow(route_of(phrases), legs)
@@ -265,8 +288,10 @@ test "whatever a figure does, the next jump is in exactly the same place" (
   paces: Signed,
 ) {
   before: List<Phrase> = [:veer(degrees), :amble(paces), :flip]
-  trip = follow(route_of(before + [:figure(body, false), :plant(1)]), 100)
-  if follow(route_of(body), 100).ending != :finished { return }
+  phrases = before + [:figure(body, false), :plant(1)]
+  check_against_model(phrases, 100)
+  if uses_in(phrases) > 500 or follow(route_of(body), 100).ending != :finished { return }
+  trip = follow(route_of(phrases), 100)
   last = trip.plantings[trip.plantings.size - 1]
   plain = follow(route_of(before + [:plant(1)]), last.jump.legs)
   expect plain.plantings == [last]

@@ -53,3 +53,20 @@ yes 'run 14 plant climb 83 turn 7' | head -n 2000 > long.vault
 "$PROGRAM" long.vault --out long.svg 2> note
 grep -q '^Dry after 2,000 jumps' note
 tail -n 1 long.svg | grep -q '</svg>'
+
+# All 500 uses of a figure of 20,000 words, after a chain of 20,000 figures whose count is vast.
+python3 - > figures.vault <<'END'
+def name(number): return "f" + "".join(chr(97 + int(digit)) for digit in str(number))
+print("figure", name(0), "[ ]")
+for number in range(1, 20000): print("figure", name(number), "[", name(number - 1), name(number - 1), "]")
+print("figure long [", "flip " * 19995, "run 40 plant dare spokes ]")
+print("long turn 1 " * 500)
+END
+"$PROGRAM" figures.vault --out figures.svg 2> note
+grep -q '^Dry after 500 jumps' note
+echo fbjjjj >> figures.vault
+code=0
+"$PROGRAM" figures.vault --out over.svg 2> note || code=$?
+test "$code" -eq 1
+grep -q '^canal: line 20003: this `fbjjjj` takes the route over 500 uses' note
+test ! -e over.svg
