@@ -76,6 +76,7 @@ it. A repeat's words count once, and a figure that's never used counts nothing.
 | whisker.vault | One jump that survives with 1 to spare |
 | disaster.vault | A row that thickens for eight jumps, and then hits the mud |
 | wreath.vault | A ring of six, each closer than the last |
+| rosette.vault | Twelve whiskers around six flowers, from two figures that dare |
 | moths.vault | Two mirrored whiskers |
 | thistledown.vault | What playing it safe gets you |
 

@@ -1,11 +1,13 @@
 // The routes in examples/ have to keep doing what their comments and the README say.
 import ./note
+import ./plane
 import ./route
 import ./trip { Trip }
 import ./vault
 
 const disaster: Str = embed "../examples/disaster.vault"
 const moths: Str = embed "../examples/moths.vault"
+const rosette: Str = embed "../examples/rosette.vault"
 const thistledown: Str = embed "../examples/thistledown.vault"
 const whisker: Str = embed "../examples/whisker.vault"
 const wreath: Str = embed "../examples/wreath.vault"
@@ -25,6 +27,24 @@ test "whisker survives by 1, and falls on legs that are any weaker" {
 test "disaster thickens for eight jumps, and falls on the ninth" {
   expect spokes(disaster)[..8].is_sorted() and spokes(disaster)[7] > 5 * spokes(disaster)[0]
   expect note.summary(trip_of(disaster)).starts_with("Mud! Jump 9 ")
+}
+
+test "rosette is a ring of twelve whiskers around a ring of six flowers" {
+  made = trip_of(rosette)
+  lines = note.jump_lines(made)
+  expect made.ending == :finished and lines.size == 18
+  expect lines[11]
+    == "jump 12: legs 78, run 13, climb 56, 59 spokes: crossed by a whisker, with 18 momentum to spare (dared whisker)"
+  for at, planting in made.plantings {
+    (print, radius, heading) = if at < 12 {
+      ("whisker", 180.0, 30 * at)
+    } else {
+      ("flower", 66.0, 60 * at)
+    }
+
+    expect lines[at].ends_with(" (dared {print})")
+    expect planting.foot.distance_to(plane.origin.toward(F64(heading), radius)) < 0.001
+  }
 }
 
 test "the others stay dry" {
