@@ -90,9 +90,15 @@ Proved, for every jump and route:
 - The pole only swings forward. A crossing's last tick is well past upright, and a fall's is within
   1.3° of where it stalls.
 - A fall stalls short of upright, and the best climb that's worked out for it is the highest that crosses.
-- Any route that's accepted has a `]` for each `repeat`, and following it comes to an end without a
-  crash. Legs never get stronger along it, no jump comes after a fall, and each jump has the climb
-  of some `plant` in the route.
+- Given the legs, the paces gathered and the highest climb, a dare makes the jump that the rule above
+  gives. It never falls if any of its choices would cross, and gets its print whenever one would.
+- Any route that's accepted has a `]` for each `repeat`, its figures use only earlier ones, and
+  following it comes to an end without a crash. Legs never get stronger from one jump to the next,
+  in a figure or out of it, and no jump comes after a fall. Each jump has the climb of some `plant`
+  in the route, or for a dare, no more than that `plant` allows.
+- Coming back from a figure restores exactly the place, heading and side that were saved, with no
+  speed and the legs as they now are. That each use saves its own start and comes back to it is only
+  tested.
 - The jump that's picked for the note is the closest, or the first of them in a tie. It's a fall just
   when the trip fell.
 - The marks that are gathered for the cloth include every jump's fan, and have mud just when the trip
@@ -102,9 +108,12 @@ The compiler also checks that following a route and printing its cloth use no cl
 
 The proofs stop before the page. They don't say where a mark is or what it looks like, that it
 reaches the SVG, or that the drawing can't crash. These are only tested:
-- **Reading a route,** including which routes are accepted, and the messages for the others.
+- **Reading a route,** including which routes are accepted, the count of uses, and the messages for
+  the others.
 - **The trip,** against a simple model: that no jump is skipped, that repeats tire the legs, each
   jump's legs, run, place, heading and side, and that a jump ends the same way wherever it's made.
+  The model has dares and nested figures too.
+- **A dared jump's cloth,** which is the same as that of its run and climb by hand.
 - **The fans:** that a safe jump has few ticks and a close one many, a spoke at each tick's angle,
   turned and flipped with the vaulter, the print on each side of each grade's edge and of a fall's
   30°, and the size and place of the mud. Each grade has more ornament than any safer one, for every
@@ -112,5 +121,6 @@ reaches the SVG, or that the drawing can't crash. These are only tested:
 - **The finished cloth,** which is read back from its SVG: every shape of every jump, that a fall's
   mud is big enough to see, the note, the repeats and that their spokes don't cross, the colors and
   their slips, the ripples and the crackle. No test renders it.
-- **The note's words and numbers,** including the angle of a stall, and that its advice works.
+- **The note's words and numbers,** including the angle of a stall, that its advice works, and
+  `(dared …)` or `(missed …)` in `--jumps`.
 - **The command:** its output, its exit codes, and that it won't overwrite its route.

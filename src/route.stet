@@ -153,16 +153,16 @@ pub spec fn is_paired(steps: [Step]) -> Bool {
   depth(steps) == 0 and every end in 0..=steps.size { depth(steps[..end]) >= 0 }
 }
 
-// The steps are paired, and use only the first `known` figures.
-pub spec fn can_follow(steps: [Step], known: Int) -> Bool {
-  is_paired(steps) and every step in steps {
+// The steps use only the first `known` figures.
+pub spec fn uses_only(steps: [Step], known: Int) -> Bool {
+  every step in steps {
     if step is :use(figure) { figure < known }
   }
 }
 
-// No figure uses itself, or a later one.
+// Each part is paired, and no figure uses itself or a later one.
 pub spec fn Route.is_sound(self) -> Bool {
-  every part in 0..=@figures.size { can_follow(@part(part), part) }
+  every part in 0..=@figures.size { is_paired(@part(part)) and uses_only(@part(part), part) }
 }
 
 // The steps so far of a figure, or of the route itself.
@@ -198,8 +198,13 @@ fn read_name(edit words: Deque<Word>, verb: Word, names: Names) -> Text {
 
 // Reads a figure's words, and its closing ].
 fn read_figure(edit words: Deque<Word>, opener: Word, name: Str, names: Names) -> List<Step> {
+  proved require every _, number in names { number < names.size }
+  claim if succeeds { is_paired(result) and uses_only(result, names.size) }
+
   var draft = Draft {}
   while words.pop_front() is some(verb) {
+    invariant uses_only(draft.steps, names.size)
+
     if verb.text == "]" and draft.open_repeats.is_empty() { return draft.steps }
     if verb.text == name { fail verb.mistake("the figure `{name}` can't use itself") }
     draft.add(verb, read_step(edit words, verb, names))
@@ -222,6 +227,10 @@ pub fn parse(source: Str) -> Route {
   var words = split_words(text), draft = Draft {}, figures = List<List<Step>>(), names = Names()
   var uses = 0, uses_of = List<Int>()
   while words.pop_front() is some(verb) {
+    invariant names.size == figures.size and every _, number in names { number < names.size }
+    invariant every number, body in figures { is_paired(body) and uses_only(body, number) }
+    invariant uses_only(draft.steps, figures.size)
+
     if verb.text == "figure" and draft.open_repeats.is_empty() {
       name = read_name(edit words, verb, names)
       steps = read_figure(edit words, verb, name, names)

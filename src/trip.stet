@@ -53,6 +53,9 @@ fn Vaulter.jump(edit self, climb: vault.Climb) -> Planting {
 
 // Holding back only costs speed. The paces were still run, so the pole goes in at the same place.
 fn Vaulter.dare(edit self, highest: vault.Climb, grade: Closeness) -> Planting {
+  claim result.jump
+    == dare.choose(Jump { legs: old @legs, run_up: old @run_up, climb: highest }, grade)
+
   chosen = dare.choose(Jump { legs: @legs, run_up: @run_up, climb: highest }, grade)
   @run_up = chosen.run_up
   Planting { ..@jump(chosen.climb), dared: grade }
@@ -82,6 +85,27 @@ spec fn asks_for(step: Step, planting: Planting) -> Bool {
   }
 }
 
+// Whether `loops` are the repeats that are open at this point of the route.
+spec fn is_place(plan: Route, part: Size, at: Size, loops: [Loop]) -> Bool {
+  steps = plan.part(part)
+  part <= plan.figures.size
+    and at <= steps.size
+    and loops.size == route.depth(steps[..at])
+    and every outer, open in loops {
+      open.body <= steps.size and route.depth(steps[..open.body]) == outer + 1
+    }
+}
+
+// The steps to the end of a part, with its figures written out, if no repeat goes round again.
+spec fn steps_left(plan: Route, part: Size, at: Int) -> Int {
+  claim result >= 1
+  decreases (part, plan.part(part).size - at)
+
+  step = plan.part(part).get(at) else return 1
+  inside = if step is :use(figure) and figure < part { steps_left(plan, figure, 0) } else { 0 }
+  1 + inside + steps_left(plan, part, at + 1)
+}
+
 // It uses no clock or chance, so the same route on the same legs always makes the same trip.
 pub fn follow(plan: Route, legs: Legs) -> Trip uses nothing {
   proved require plan.is_sound()
@@ -99,6 +123,20 @@ pub fn follow(plan: Route, legs: Legs) -> Trip uses nothing {
   var vaulter = Vaulter { legs }, plantings = List<Planting>(), loops = List<Loop>(), at: Size = 0
   var part: Size = plan.figures.size, under_way = List<Use>()
   loop {
+    decreases (
+      vaulter.legs,
+      steps_left(plan, part, at) + under_way.sum(open => steps_left(plan, open.part, open.at)),
+    )
+    invariant is_place(plan, part, at, loops)
+    invariant every open in under_way { is_place(plan, open.part, open.at, open.loops) }
+    invariant every planting in plantings {
+      planting.jump.crosses() and planting.jump.legs >= vaulter.legs
+    }
+
+    invariant every next in 1..plantings.size {
+      plantings[next - 1].jump.legs >= plantings[next].jump.legs
+    }
+
     steps = plan.part(part)
     if at == steps.size {
       done = under_way.pop() else break
