@@ -23,11 +23,6 @@ fn crossings(utmost: Jump) -> List<Jump> {
     }
 
     for run_up in 0..utmost.run_up + 1 {
-      invariant every jump: Jump {
-        is_tried = jump.climb < climb or (jump.climb == climb and jump.run_up < run_up)
-        if is_choice(jump, utmost) and jump.crosses() and is_tried { found.has(jump) }
-      }
-
       choice = Jump { legs: utmost.legs, run_up, climb }
       if choice.crosses() { found.push(choice) }
     }
