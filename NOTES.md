@@ -1,7 +1,12 @@
 # Notes
 
 ## Open questions about the spec
-None. The owner has settled the earlier five, and their answers are among the rules below.
+The ticket for `rest` doesn't name rules 5 and 9, so they win where it clashes with them.
+1. **Should a rest inside a figure outlast the figure?** Rule 9 says that a figure never gives back
+   strength, so for now it doesn't, and `figure nap [ rest 10 ] nap` leaves the legs as they were.
+2. **How long may rests keep a repeat going?** Only tired legs used to end a huge repeat, and
+   `repeat 999999999999 [ rest 2 ]` would run for hours, or for ages if it's nested. To keep rule 5,
+   the legs give out after 100,000 times round. The owner didn't choose that number.
 
 ## Rules that must always hold
 1. The same jump with the same strength always ends the same way, wherever it comes in a route.
@@ -15,11 +20,13 @@ None. The owner has settled the earlier five, and their answers are among the ru
 8. A dared jump prints and ends just as that run and climb would by hand, on the same legs.
 9. A figure always brings me back exactly where it began, facing the same way and on the same side,
    and never gives back strength.
+10. Only a rest makes the legs stronger, and never stronger than they started the route.
+11. A rest never moves the vaulter or marks the cloth.
 
 ## Other rules that a user would notice
 - A line, and so a comment, ends at LF, CR LF or CR.
-- Runs add up, even with a turn between them. A walk, a jump or the end of a figure starts the
-  count again, even if the figure is empty or the jump held back.
+- Runs add up, even with a turn between them. A walk, a rest, a jump or the end of a figure starts
+  the count again, even if the figure is empty or the jump held back.
 - A fall ends the route, and the cloth shows all that was stamped until then. The exit code is 0.
 - A dare takes the crossing that's in its print's range or nearest to it, then the highest climb,
   then the shortest run. A miss on the safe side counts the same as one on the close side. If nothing
@@ -28,8 +35,12 @@ None. The owner has settled the earlier five, and their answers are among the ru
   counted once. A use counts even if the trip ends before it.
 - A wrong name or print is a mistake on its own line. A missing one, or a missing bracket, is a
   mistake on the line of its `figure` or `dare`.
-- Legs never recover. If a repeat would tire them to 0, the route ends there, and the note says that
-  the legs gave out. So no route goes round more than 49 times in all, however its repeats nest.
+- If a repeat would tire the legs to 0, the route ends there, and the note says that the legs gave
+  out. A rest after that, or after a fall, comes too late.
+- With no rest, a route's repeats go round again at most 49 times in all, however they nest. With
+  rests they may do so 100,000 times, and at the next the legs give out, however strong they are.
+- A rest inside a figure counts in full until the figure ends. Then the legs keep no more strength
+  than that use began with.
 - A richer fan has no fewer spokes, and more ornament at each closer grade. A crown may vary within
   its grade, so a closer fan can have up to 9 fewer shapes, of about 300, than a slightly safer one.
 - A route with no jumps prints bare cloth. The ripples and the crackle belong to the cloth, and are
