@@ -25,6 +25,7 @@ The vaulter starts out facing right, with legs of 100. `#` begins a comment.
 |-|-|
 | `run N` | Runs 1 to 1000 paces, and gathers speed for the next jump. Top speed takes 40. |
 | `walk N` | Walks up to 1000 paces, backward if N is negative, and loses any speed. |
+| `rest N` | Stands still, and so loses any speed. The legs get back N strength, from 1 to 100. |
 | `plant` | Plants the pole and jumps. Nothing else leaves a mark. |
 | `climb N` | Right after `plant`, climbs 0 to 100 hands up the pole. |
 | `dare PRINT` | Right after `plant` or `plant climb N`, chooses the run and the climb to get that print. |
@@ -69,6 +70,11 @@ defined once, outside all brackets, and before any use. It may use earlier figur
 
 A route may have 500 uses at most, counted as if each were written out in full, with the uses inside
 it. A repeat's words count once, and a figure that's never used counts nothing.
+
+## Rests
+A rest never takes the legs above what they started the route with: 100, or the number given by
+`--legs`. Place, heading and side stay as they are. It has no line in `--jumps`, but later jumps show
+the rested legs. Once the vaulter has fallen or the legs have given out, a rest comes too late.
 
 ## Examples
 | In examples/ | |

@@ -96,6 +96,58 @@ test "a mistake in a dare or a figure leaves no cloth" with scenarios {
   })
 }
 
+test "later jumps use the rested legs, and --jumps shows them" with scenarios {
+  (legs, source, wanted) = each(
+    (
+      100,
+      "repeat 6 [ run 10 plant climb 60 ]\nrest 3\nrun 10 plant climb 60\n",
+      "jump 7: legs 93, run 10, climb 60, 21 spokes: crossed with care, with 480 momentum to spare",
+    ),
+    (
+      80,
+      "repeat 4 [ run 10 plant climb 30 ]\nrest 100\nrun 10 plant climb 50\n",
+      "jump 5: legs 80, run 10, climb 50, 38 spokes: crossed narrowly, with 150 momentum to spare",
+    ),
+    (
+      100,
+      "run 30 rest 1 run 5 plant climb 50\n",
+      "Mud! Jump 1 stalled 16.9° short of upright, with 7500 of the 7850 momentum it needed. Climb 46 would have crossed.",
+    ),
+    (
+      100,
+      "repeat 51 [ turn 1 ]\nrest 100\nrun 10 plant\n",
+      "No jumps, so no marks. Then the legs gave out.",
+    ),
+    (
+      100,
+      "repeat 50 [ turn 1 ]\nrest 50 rest 8\nrepeat 3 [ run 10 plant climb 20 ]\n",
+      "jump 3: legs 56, run 10, climb 20, 17 spokes: crossed with care, with 660 momentum to spare",
+    ),
+  )
+  with_tool(() => {
+    printed = run_command("--jumps -o cloth.svg --legs {legs}", input: source)
+    expect printed.exit_code == 0 and printed.stdout == "" and printed.stderr.contains(wanted)
+  })
+}
+
+test "a rest leaves no mark, and has no line in --jumps" with scenarios {
+  source = each("rest 5", "rest 5 turn 30 flip run 9 plant rest 5 run 14 plant climb 83 rest 5")
+  with_tool(() => {
+    expect run_command("--jumps", input: source)
+      == run_command("--jumps", input: source.replace("rest 5", ""))
+  })
+}
+
+test "a wrong rest, or a figure named rest, leaves no cloth" with scenarios {
+  (source, line) =
+    each(("run 10 plant\nrest 100\nrest 0\n", 3), ("run 10 plant\nfigure rest [ walk 5 ]\n", 2))
+  with_tool(() => {
+    refused = run_command("-o cloth.svg", input: source)
+    expect refused.exit_code == 1 and refused.stderr.starts_with("canal: line {line}: ")
+    expect refused.stdout == "" and read_file("cloth.svg") is none
+  })
+}
+
 test "bad input is refused, and nothing is printed" with scenarios {
   with_tool(() => {
     expect run_command("", input: "run 9\n]")

@@ -2,14 +2,16 @@
 import ./vault
 
 const most_paces = 1000
+const longest_rest = 100
 const most_uses = 500
 
 const vocabulary: List<Text> = [
-  "run", "walk", "plant", "climb", "dare", "turn", "flip", "repeat", "figure",
+  "run", "walk", "rest", "plant", "climb", "dare", "turn", "flip", "repeat", "figure",
 ]
 
 pub type Paces = Int where 1 <= it <= most_paces
 pub type SignedPaces = Int where -most_paces <= it <= most_paces
+pub type Strength = Int where 1 <= it <= longest_rest
 pub type Degrees = Int where 0 <= it < 360
 pub type Rounds = Int where it >= 1
 
@@ -18,6 +20,7 @@ pub type Rounds = Int where it >= 1
 pub type Step =
   | run(Paces)
   | walk(SignedPaces)
+  | rest(Strength)
   | jump(vault.Climb)  // `plant`, along with any `climb` that follows it
   | dare(highest: vault.Climb, grade: vault.Closeness)  // the same, ending in `dare`
   | turn(Degrees)  // to the right
@@ -112,6 +115,10 @@ fn read_step(edit words: Deque<Word>, verb: Word, names: Names) -> Step {
   match verb.text {
     "run" => :run(read_paces(edit words, verb, 1))
     "walk" => :walk(read_paces(edit words, verb, -most_paces))
+    "rest" => {
+      wanted = "a whole number from 1 to {longest_rest}"
+      :rest(read_number(edit words, verb, wanted, 1, longest_rest))
+    }
     "plant" => read_plant(edit words)
     "climb" => fail verb.mistake("there's no pole to climb: `climb` goes right after `plant`")
     "dare" => fail verb.mistake(

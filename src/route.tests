@@ -61,7 +61,15 @@ test "a mistake names its line and what's wrong" {
   expect complaint("repeat 2 [\nrepeat 3 [ ]") == "1: this `repeat` has no closing ]"
   expect complaint("flip ]") == "1: this ] closes no `repeat`"
   expect complaint("zwém")
-    == "1: the vaulter doesn't know `zwém`, only run, walk, plant, climb, dare, turn, flip, repeat, figure and the figures defined so far"
+    == "1: the vaulter doesn't know `zwém`, only run, walk, rest, plant, climb, dare, turn, flip, repeat, figure and the figures defined so far"
+}
+
+test "a rest needs a whole number from 1 to 100" {
+  expect parse("rest 1 rest\n100").steps == [:rest(1), :rest(100)]
+  wanted = "`rest` needs a whole number from 1 to 100"
+  expect complaint("flip\nrest\n") == "2: {wanted}"
+  number = each("0", "101", "-1", "1.5", "plant", "99999999999999999999")
+  expect complaint("rest\n{number}") == "2: {wanted}, not `{number}`"
 }
 
 test "a dare may climb as high as its `climb`, or to 100 if it has none" {
@@ -97,7 +105,7 @@ test "a figure's name is letters from a to z" {
 }
 
 test "a print can name a figure, but a word of the language can't" {
-  word = each("run", "walk", "plant", "climb", "dare", "turn", "flip", "repeat", "figure")
+  word = each("run", "walk", "rest", "plant", "climb", "dare", "turn", "flip", "repeat", "figure")
   expect complaint("figure {word} [ ]")
     == "1: `{word}` is a word of the language, so it can't name a figure"
   name = each("spokes", "buds", "flower", "crown", "whisker", "runs", "az")

@@ -43,6 +43,11 @@ fn Vaulter.walk(edit self, paces: route.SignedPaces) {
   @run_up = 0
 }
 
+fn Vaulter.rest(edit self, strength: route.Strength, starting_legs: Legs) {
+  @legs = min(@legs + strength, starting_legs)
+  @run_up = 0
+}
+
 fn Vaulter.jump(edit self, climb: vault.Climb) -> Planting {
   jump = Jump { legs: @legs, run_up: @run_up, climb }
   foot = @position.toward(F64(@heading), F64(vault.grip))
@@ -152,6 +157,7 @@ pub fn follow(plan: Route, legs: Legs) -> Trip uses nothing {
     match step {
       :run(paces) => vaulter.run(paces)
       :walk(paces) => vaulter.walk(paces)
+      :rest(strength) => vaulter.rest(strength, starting_legs: legs)
       :turn(degrees) => vaulter.heading = (vaulter.heading + degrees) % 360
       :flip => vaulter.is_flipped = not vaulter.is_flipped
       :jump(climb) => plantings.push(vaulter.jump(climb))

@@ -74,7 +74,7 @@ test "speed carries into a figure, but never out of one" {
   trip = trip_of("figure flower [ plant dare flower repeat 3 [ run 9 ] ] run 14 flower plant")
   expect trip.plantings.map(planting => planting.jump)
     == [Jump { legs: 100, run_up: 14, climb: 78 }, Jump { legs: 96, run_up: 0, climb: 0 }]
-  expect trip_of("figure rest [ ] run 14 rest plant").plantings[0].jump.run_up == 0
+  expect trip_of("figure idle [ ] run 14 idle plant").plantings[0].jump.run_up == 0
 }
 
 test "using a figure doesn't tire the legs, but its repeats do, for good" {
@@ -98,11 +98,38 @@ test "figures can be 500 deep" {
   expect trip.plantings.map(planting => Int(planting.heading)) == [499 % 360, 0]
 }
 
+test "a rest gives back strength, but no more than the route started with" (
+  legs: Legs,
+  strength: route.Strength,
+) {
+  trip = follow(route.parse("repeat 11 [ ] rest {strength} run 9 plant"), legs)
+  expect trip.plantings.first()?.jump.legs
+    == if legs <= 20 { none } else if strength >= 20 { legs } else { legs - 20 + strength }
+}
+
+test "a rest loses any speed, even on fresh legs" {
+  expect trip_of("run 30 rest 1 run 5 plant").plantings[0].jump
+    == Jump { legs: 100, run_up: 5, climb: 0 }
+}
+
+test "a repeat with a rest in it still costs 2 each time round" {
+  expect legs_of("repeat 4 [ run 9 plant rest 100 ]") == [100, 98, 98, 98]
+  expect legs_of("repeat 4 [ rest 1 run 9 plant ]") == [100, 99, 98, 97]
+  expect legs_of("repeat 11 [ ] repeat 4 [ rest 9 run 9 plant ]") == [89, 96, 100, 100]
+  expect legs_of("repeat 200 [ rest 2 run 9 plant ]") == List.filled(200, 100)
+}
+
+test "a rest comes too late after a fall, or once the legs have given out" {
+  over = each("plant", "repeat 51 [ turn 1 ]")
+  expect trip_of("{over} rest 100 run 10 plant") == trip_of(over)
+}
+
 // A route as a tree, to compare `follow` with a plain reading of the README.
 type Phrase =
   | sprint(Small)
   | stroll
   | amble(Signed)
+  | rest(route.Strength)
   | veer(Signed)
   | flip
   | plant(Small)
@@ -119,6 +146,7 @@ fn spell(phrases: [Phrase], edit figures: List<Text>) -> Text {
     :sprint(n) => "run {3 * n}"
     :stroll => "walk -1 turn 50"
     :amble(paces) => "walk {paces}"
+    :rest(strength) => "rest {strength}"
     :veer(degrees) => "turn {degrees}"
     :flip => "flip"
     :plant(n) => "run 5 plant climb {7 * n}"
@@ -155,6 +183,7 @@ data Spot { x: F64, y: F64, turned: Int, flips: Int }
 
 type Model {
   legs: Int,
+  starting_legs: Int,
   paces: Int = 0,
   here: Spot = Spot { x: 0.0, y: 0.0, turned: 0, flips: 0 },
   jumps: List<(Int, Int, Int)> = [],
@@ -211,6 +240,12 @@ fn Model.act(edit self, phrases: [Phrase]) {
         @paces = 0
         @go(3 * paces)
       }
+      :rest(strength) => {
+        @paces = 0
+        for _ in 0..strength {
+          if @legs < @starting_legs { @legs += 1 }
+        }
+      }
       :veer(degrees) => @here.turned += degrees
       :flip => @here.flips += 1
       :plant(n) => {
@@ -246,7 +281,7 @@ fn check_against_model(phrases: [Phrase], legs: Legs) {
     return
   }
 
-  var model = Model { legs }
+  var model = Model { legs, starting_legs: legs }
   model.act(phrases)
   trip = follow(route_of(phrases), legs)
   jumps = trip.plantings.map(planting => planting.jump)
@@ -295,6 +330,12 @@ test "whatever a figure does, the next jump is in exactly the same place" (
   last = trip.plantings[trip.plantings.size - 1]
   plain = follow(route_of(before + [:plant(1)]), last.jump.legs)
   expect plain.plantings == [last]
+}
+
+test "a rest leaves the place, heading and side alone, and a dare uses the rested legs" {
+  tired: List<Phrase> = [:veer(40), :flip, :rounds(5, [:sprint(3), :plant(1), :stroll]), :sprint(6)]
+  rested: List<Phrase> = [:rest(each(1, 8, 100)), :sprint(2), :dare(each(Closeness.all), none)]
+  check_against_model(tired + rested, each(100, 61))
 }
 
 test "a dare holds back without moving the pole, and keeps no speed for the next jump" {
