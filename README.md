@@ -76,6 +76,9 @@ A rest never takes the legs above what they started the route with: 100, or the 
 `--legs`. Place, heading and side stay as they are. It has no line in `--jumps`, but later jumps show
 the rested legs. Once the vaulter has fallen or the legs have given out, a rest comes too late.
 
+A repeat with a rest in it still costs 2 each time round. So that every route comes to an end, its
+repeats may go round again 100,000 times in all. At the next, the legs give out, rested or not.
+
 ## Examples
 | In examples/ | |
 |-|-|

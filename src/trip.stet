@@ -7,6 +7,9 @@ import ./vault { Closeness, Jump, Legs }
 pub const tiring = 2  // The strength that's lost each time that a repeat goes round again.
 const pace = 3.0      // in hands
 
+// How many times a route's repeats may go round again, in all. Only rests can take it past 49.
+const most_laps = 100_000
+
 // A jump, and where it was made. Its fan opens to the vaulter's left, unless it's flipped.
 pub data Planting {
   jump: Jump,
@@ -126,7 +129,7 @@ pub fn follow(plan: Route, legs: Legs) -> Trip uses nothing {
   }
 
   var vaulter = Vaulter { legs }, plantings = List<Planting>(), loops = List<Loop>(), at: Size = 0
-  var part: Size = plan.figures.size, under_way = List<Use>()
+  var part: Size = plan.figures.size, under_way = List<Use>(), laps_left: Size = most_laps
   loop {
     decreases (
       vaulter.legs,
@@ -173,8 +176,9 @@ pub fn follow(plan: Route, legs: Legs) -> Trip uses nothing {
         current = loops.pop() else panic("each `again` has its `repeat`")
         if current.rounds_left == 1 { continue }
 
-        // This is what ends a huge repeat that has no jump in it.
-        if vaulter.legs <= tiring { return Trip { plantings, ending: :worn_out } }
+        // This is what ends a huge repeat that has no fall in it, even one that rests.
+        if vaulter.legs <= tiring or laps_left == 0 { return Trip { plantings, ending: :worn_out } }
+        laps_left -= 1
         vaulter.legs -= tiring
         loops.push(Loop { ..current, rounds_left: current.rounds_left - 1 })
         at = current.body

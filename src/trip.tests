@@ -124,6 +124,27 @@ test "a rest comes too late after a fall, or once the legs have given out" {
   expect trip_of("{over} rest 100 run 10 plant") == trip_of(over)
 }
 
+test "with rests, repeats go round again 100,000 times in all, and then the legs give out" {
+  full = each(
+    "repeat 100001 [ rest 2 ]",
+    "repeat 11 [ repeat 9091 [ rest 2 ] ]",
+    "figure a [ repeat 50001 [ rest 2 ] ] a a",
+  )
+  trip = trip_of("{full} repeat 2 [ run 9 plant ]")
+  expect trip.plantings.size == 1 and trip.ending == :worn_out
+}
+
+test "a huge repeat comes to an end, however it rests" {
+  huge = "repeat 999999999999"
+  source = each(
+    "{huge} [ rest 2 ]",
+    "{huge} [ {huge} [ rest 100 ] ]",
+    "{huge} [ repeat 40 [ ] rest 100 ]",
+    "figure nap [ rest 100 ] {huge} [ nap ]",
+  )
+  expect trip_of(source).ending == :worn_out
+}
+
 // A route as a tree, to compare `follow` with a plain reading of the README.
 type Phrase =
   | sprint(Small)
@@ -184,6 +205,7 @@ data Spot { x: F64, y: F64, turned: Int, flips: Int }
 type Model {
   legs: Int,
   starting_legs: Int,
+  laps: Int = 0,
   paces: Int = 0,
   here: Spot = Spot { x: 0.0, y: 0.0, turned: 0, flips: 0 },
   jumps: List<(Int, Int, Int)> = [],
@@ -260,7 +282,8 @@ fn Model.act(edit self, phrases: [Phrase]) {
       :rounds(n, body) => for round in 0..n {
         if round > 0 and @ending == :finished {
           @legs -= 2
-          if @legs <= 0 { @ending = :worn_out }
+          @laps += 1
+          if @legs <= 0 or @laps > 100_000 { @ending = :worn_out }
         }
 
         @act(body)

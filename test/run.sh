@@ -54,6 +54,12 @@ yes 'run 14 plant climb 83 turn 7' | head -n 2000 > long.vault
 grep -q '^Dry after 2,000 jumps' note
 tail -n 1 long.svg | grep -q '</svg>'
 
+# Rests can't keep a route going for ever, and all that it stamped is printed.
+echo 'repeat 999999999999 [ repeat 999999999999 [ run 40 plant turn 7 rest 2 ] ]' > endless.vault
+"$PROGRAM" endless.vault --out endless.svg 2> note
+grep -q '^Dry after 100,001 jumps.* Then the legs gave out.$' note
+tail -n 1 endless.svg | grep -q '</svg>'
+
 # All 500 uses of a figure of 20,000 words, after a chain of 20,000 figures whose count is vast.
 python3 - > figures.vault <<'END'
 def name(number): return "f" + "".join(chr(97 + int(digit)) for digit in str(number))
