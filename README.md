@@ -65,6 +65,10 @@ After a figure, the vaulter is back where that use began, with the same heading 
 speed. Speed gathered before it carries in. Using a figure doesn't tire the legs, but its repeats do,
 for good. A fall inside it ends the whole route, and so do legs that give out.
 
+A figure never gives back strength. A rest inside it helps the figure's own jumps, and can make up for
+its repeats, but afterward the legs are no stronger than when that use began. To catch breath for what
+comes next, rest outside the figure.
+
 A name is letters from a to z. It can be a print's name, but not a word of the language. A figure is
 defined once, outside all brackets, and before any use. It may use earlier figures, but not itself.
 

@@ -69,13 +69,14 @@ fn Vaulter.dare(edit self, highest: vault.Climb, grade: Closeness) -> Planting {
   Planting { ..@jump(chosen.climb), dared: grade }
 }
 
-// Ends a figure that began at `start`.
+// Ends a figure that began at `start`. It never gives back strength, even if it has a rest in it.
 fn Vaulter.come_back(edit self, start: Vaulter) {
   claim identical(@position, start.position)
   claim @heading == start.heading and @is_flipped == start.is_flipped
-  claim @run_up == 0 and @legs == old @legs
+  claim @run_up == 0 and @legs <= start.legs
+  claim @legs == if old @legs <= start.legs { old @legs } else { start.legs }
 
-  self = Vaulter { ..start, legs: @legs, run_up: 0 }
+  self = Vaulter { ..start, legs: min(@legs, start.legs), run_up: 0 }
 }
 
 // A repeat that's under way.

@@ -145,6 +145,18 @@ test "a huge repeat comes to an end, however it rests" {
   expect trip_of(source).ending == :worn_out
 }
 
+test "a rest counts inside a figure, which ends with no more strength than it began with" {
+  tired = "repeat 11 [ ]"
+  expect legs_of("figure a [ rest 9 run 9 plant ] {tired} a a run 9 plant") == [89, 89, 80]
+  expect legs_of("figure a [ rest 3 ] figure b [ rest 9 a run 9 plant ] {tired} b run 9 plant")
+    == [89, 80]
+}
+
+test "a rest can make up for its figure's own repeats" {
+  (strength, legs) = each((7, 77), (10, 80), (11, 80))
+  expect legs_of("figure a [ repeat 6 [ ] rest {strength} ] repeat 11 [ ] a run 9 plant") == [legs]
+}
+
 // A route as a tree, to compare `follow` with a plain reading of the README.
 type Phrase =
   | sprint(Small)
@@ -289,8 +301,9 @@ fn Model.act(edit self, phrases: [Phrase]) {
         @act(body)
       }
       :figure(body, is_used_twice) => for _ in 0..if is_used_twice { 2 } else { 1 } {
-        began = @here
+        (began, legs) = (@here, @legs)
         @act(body)
+        if @legs > legs { @legs = legs }
         @here = began
         @paces = 0
       }
@@ -353,6 +366,23 @@ test "whatever a figure does, the next jump is in exactly the same place" (
   last = trip.plantings[trip.plantings.size - 1]
   plain = follow(route_of(before + [:plant(1)]), last.jump.legs)
   expect plain.plantings == [last]
+}
+
+test "whatever a figure does, it never gives back strength" (
+  body: List<Phrase>,
+  strength: route.Strength,
+) {
+  phrases: List<Phrase> = [
+    :rounds(6, []),
+    :plant(1),
+    :figure(body + [:rest(strength)], false),
+    :plant(1),
+  ]
+  check_against_model(phrases, 100)
+  if uses_in(phrases) > 500 { return }
+  trip = follow(route_of(phrases), 100)
+  if trip.ending != :finished { return }
+  expect trip.plantings[trip.plantings.size - 1].jump.legs <= trip.plantings[0].jump.legs
 }
 
 test "a rest leaves the place, heading and side alone, and a dare uses the rested legs" {
