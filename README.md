@@ -90,6 +90,7 @@ repeats may go round again 100,000 times in all. At the next, the legs give out,
 | disaster.vault | A row that thickens for eight jumps, and then hits the mud |
 | wreath.vault | A ring of six, each closer than the last |
 | rosette.vault | Twelve whiskers around six flowers, from two figures that dare |
+| rings.vault | A rosette of three rings, with a rest between each and the next |
 | moths.vault | Two mirrored whiskers |
 | thistledown.vault | What playing it safe gets you |
 

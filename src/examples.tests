@@ -7,6 +7,7 @@ import ./vault
 
 const disaster: Str = embed "../examples/disaster.vault"
 const moths: Str = embed "../examples/moths.vault"
+const rings: Str = embed "../examples/rings.vault"
 const rosette: Str = embed "../examples/rosette.vault"
 const thistledown: Str = embed "../examples/thistledown.vault"
 const whisker: Str = embed "../examples/whisker.vault"
@@ -45,6 +46,22 @@ test "rosette is a ring of twelve whiskers around a ring of six flowers" {
     expect lines[at].ends_with(" (dared {print})")
     expect planting.foot.distance_to(plane.origin.toward(F64(heading), radius)) < 0.001
   }
+}
+
+test "rings is 24 whiskers, 18 crowns and 8 flowers, and falls without its rests" {
+  made = trip_of(rings)
+  lines = note.jump_lines(made)
+  expect made.ending == :finished and lines.size == 50
+  expect lines[49]
+    == "jump 50: legs 72, run 8, climb 30, 16 spokes: crossed with care, with 736 momentum to spare (dared flower)"
+  for at, line in lines {
+    print = if at < 24 { "whisker" } else if at < 42 { "crown" } else { "flower" }
+    expect line.ends_with(" (dared {print})")
+  }
+
+  unrested = trip_of(rings.replace("rest 46", "").replace("rest 20", ""))
+  expect note.summary(unrested).starts_with("Mud! Jump 40 ")
+  expect unrested.plantings[39].jump.legs == 24
 }
 
 test "the others stay dry" {
