@@ -18,6 +18,9 @@ route. The exit code is 0 for any cloth, even with a fall, 1 for a mistake in th
 option, unreadable input or an `--out` that could overwrite the route, and 3 if the cloth can't be
 written.
 
+Beware that thousands of close jumps make a file of hundreds of megabytes. 5,000 whiskers come to about
+260 MB, and printing a cloth takes about three times its size in memory.
+
 ## The words
 The vaulter starts out facing right, with legs of 100. `#` begins a comment.
 
