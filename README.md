@@ -110,12 +110,15 @@ Proved, for every jump and route:
 - Given the legs, the paces gathered and the highest climb, a dare makes the jump that the rule above
   gives. It never falls if any of its choices would cross, and gets its print whenever one would.
 - Any route that's accepted has a `]` for each `repeat`, its figures use only earlier ones, and
-  following it comes to an end without a crash. Legs never get stronger from one jump to the next,
-  in a figure or out of it, and no jump comes after a fall. Each jump has the climb of some `plant`
-  in the route, or for a dare, no more than that `plant` allows.
+  following it comes to an end without a crash, given the memory. No jump comes after a fall. Each
+  jump has the climb of some `plant` in the route, or for a dare, no more than that `plant` allows.
+- No step but a rest makes the legs stronger, and no jump is made on stronger legs than the route
+  started with. In a route with no rest, legs never get stronger from one jump to the next.
+- Resting gives back N strength, up to the starting legs, and leaves no speed, and exactly the same
+  place, heading and side. That each `rest` in a route does this, and nothing else, is only tested.
 - Coming back from a figure restores exactly the place, heading and side that were saved, with no
-  speed and the legs as they now are. That each use saves its own start and comes back to it is only
-  tested.
+  speed. The legs stay as they now are, or as they were saved if that's weaker. That each use saves
+  its own start and comes back to it is only tested.
 - The jump that's picked for the note is the closest, or the first of them in a tie. It's a fall just
   when the trip fell.
 - The marks that are gathered for the cloth include every jump's fan, and have mud just when the trip
@@ -129,12 +132,14 @@ reaches the SVG, or that the drawing can't crash. These are only tested:
   the others.
 - **The trip,** against a simple model: that no jump is skipped, that repeats tire the legs, each
   jump's legs, run, place, heading and side, and that a jump ends the same way wherever it's made.
-  The model has dares and nested figures too.
+  The model has dares, rests and nested figures too.
+- **Rests:** that one changes neither the cloth nor `--jumps` if it has no strength to give or speed
+  to lose, that one can come too late, and that the legs give out after just 100,000 times round.
 - **A dared jump's cloth,** which is the same as that of its run and climb by hand.
 - **The fans:** that a safe jump has few ticks and a close one many, a spoke at each tick's angle,
   turned and flipped with the vaulter, the print on each side of each grade's edge and of a fall's
   30°, and the size and place of the mud. Each grade has more ornament than any safer one, for every
-  amount that a jump can have to spare. NOTES.md has a question about ornament within a grade.
+  amount that a jump can have to spare.
 - **The finished cloth,** which is read back from its SVG: every shape of every jump, that a fall's
   mud is big enough to see, the note, the repeats and that their spokes don't cross, the colors and
   their slips, the ripples and the crackle. No test renders it.

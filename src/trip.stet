@@ -47,6 +47,10 @@ fn Vaulter.walk(edit self, paces: route.SignedPaces) {
 }
 
 fn Vaulter.rest(edit self, strength: route.Strength, starting_legs: Legs) {
+  claim @legs == min(old @legs + strength, starting_legs) and @run_up == 0
+  claim identical(@position, old @position)
+  claim @heading == old @heading and @is_flipped == old @is_flipped
+
   @legs = min(@legs + strength, starting_legs)
   @run_up = 0
 }
@@ -94,6 +98,12 @@ spec fn asks_for(step: Step, planting: Planting) -> Bool {
   }
 }
 
+spec fn never_rests(plan: Route) -> Bool {
+  every part in 0..=plan.figures.size {
+    every step in plan.part(part) { step is not :rest(_) }
+  }
+}
+
 // Whether `loops` are the repeats that are open at this point of the route.
 spec fn is_place(plan: Route, part: Size, at: Size, loops: [Loop]) -> Bool {
   steps = plan.part(part)
@@ -120,8 +130,13 @@ pub fn follow(plan: Route, legs: Legs) -> Trip uses nothing {
   proved require plan.is_sound()
   claim terminates
   claim never panics
-  claim every at in 0..result.plantings.size - 1 {
-    result.plantings[at].jump.legs >= result.plantings[at + 1].jump.legs
+
+  // Only a rest makes the legs stronger, and never stronger than they started.
+  claim every planting in result.plantings { planting.jump.legs <= legs }
+  claim if never_rests(plan) {
+    every at in 0..result.plantings.size - 1 {
+      result.plantings[at].jump.legs >= result.plantings[at + 1].jump.legs
+    }
   }
 
   // Only a `plant` leaves anything to print.
@@ -131,21 +146,30 @@ pub fn follow(plan: Route, legs: Legs) -> Trip uses nothing {
 
   var vaulter = Vaulter { legs }, plantings = List<Planting>(), loops = List<Loop>(), at: Size = 0
   var part: Size = plan.figures.size, under_way = List<Use>(), laps_left: Size = most_laps
+
+  // The legs as the last step began, plus the strength of its rest if it was one.
+  spec var most_legs: Int = legs
   loop {
     decreases (
-      vaulter.legs,
+      laps_left,
       steps_left(plan, part, at) + under_way.sum(open => steps_left(plan, open.part, open.at)),
     )
     invariant is_place(plan, part, at, loops)
     invariant every open in under_way { is_place(plan, open.part, open.at, open.loops) }
-    invariant every planting in plantings {
-      planting.jump.crosses() and planting.jump.legs >= vaulter.legs
+    invariant vaulter.legs <= legs
+    invariant every planting in plantings { planting.jump.crosses() and planting.jump.legs <= legs }
+    invariant if never_rests(plan) {
+      every planting in plantings { planting.jump.legs >= vaulter.legs }
     }
 
-    invariant every next in 1..plantings.size {
-      plantings[next - 1].jump.legs >= plantings[next].jump.legs
+    invariant if never_rests(plan) {
+      every next in 1..plantings.size { plantings[next - 1].jump.legs >= plantings[next].jump.legs }
     }
 
+    // Even in a route with rests, no other step adds strength. README.md relies on this line.
+    invariant vaulter.legs <= most_legs
+
+    spec most_legs = vaulter.legs
     steps = plan.part(part)
     if at == steps.size {
       done = under_way.pop() else break
@@ -161,7 +185,10 @@ pub fn follow(plan: Route, legs: Legs) -> Trip uses nothing {
     match step {
       :run(paces) => vaulter.run(paces)
       :walk(paces) => vaulter.walk(paces)
-      :rest(strength) => vaulter.rest(strength, starting_legs: legs)
+      :rest(strength) => {
+        vaulter.rest(strength, starting_legs: legs)
+        spec most_legs += strength
+      }
       :turn(degrees) => vaulter.heading = (vaulter.heading + degrees) % 360
       :flip => vaulter.is_flipped = not vaulter.is_flipped
       :jump(climb) => plantings.push(vaulter.jump(climb))
