@@ -18,6 +18,7 @@ fn crossings(utmost: Jump) -> List<Jump> {
 
   var found = List<Jump>()
   for climb in 0..utmost.climb + 1 {
+    // Each crossing with a lower climb has been found.
     invariant every jump: Jump {
       if is_choice(jump, utmost) and jump.crosses() and jump.climb < climb { found.has(jump) }
     }
