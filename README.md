@@ -98,36 +98,44 @@ repeats may go round again 100,000 times in all. At the next, the legs give out,
 | thistledown.vault | What playing it safe gets you |
 
 ## What's proved and what's tested
-Proved, for every jump and route:
-- A jump's momentum, its cost, its length and its grade are as given above, and it crosses just when
-  it has the momentum that it needs.
+Proved, for every jump:
+- Its momentum, what it needs and how far it goes are as given above. It crosses just when it has
+  the momentum that it needs. Its grade, which is its row in the table of prints, is right.
 - A closer crossing never has fewer ticks in its swing than a safer one, nor a safer grade.
 - A higher climb makes a longer jump, with less to spare. No fall is rescued by a higher climb, a
   shorter run or weaker legs.
-- The pole only swings forward. A crossing's last tick is well past upright, and a fall's is within
-  1.3° of where it stalls.
-- A fall stalls short of upright, and the best climb that's worked out for it is the highest that crosses.
-- Given the legs, the paces gathered and the highest climb, a dare makes the jump that the rule above
-  gives. It never falls if any of its choices would cross, and gets its print whenever one would.
-- Any route that's accepted has a `]` for each `repeat`, its figures use only earlier ones, and
-  following it comes to an end without a crash, given the memory. No jump comes after a fall. Each
-  jump has the climb of some `plant` in the route, or for a dare, no more than that `plant` allows.
-- No step but a rest makes the legs stronger, and no jump is made on stronger legs than the route
-  started with. In a route with no rest, legs never get stronger from one jump to the next.
-- Resting gives back N strength, up to the starting legs, and leaves no speed, and exactly the same
-  place, heading and side. That each `rest` in a route does this, and nothing else, is only tested.
-- Coming back from a figure restores exactly the place, heading and side that were saved, with no
-  speed. The legs stay as they now are, or as they were saved if that's weaker. That each use saves
-  its own start and comes back to it is only tested.
-- The jump that's picked for the note is the closest, or the first of them in a tie. It's a fall just
-  when the trip fell.
-- The marks that are gathered for the cloth include every jump's fan, and have mud just when the trip
-  fell. A trip with no jumps has none.
+- The pole only swings forward. A crossing's last tick is over 44° past upright. A fall stalls short
+  of upright, and its last tick is within 1.3° of the stall.
+- The climb that's worked out as advice after a fall is the highest that would have crossed.
+
+Proved, for every route that's accepted:
+- Each `repeat` has its `]`, and figures use only earlier ones.
+- Following the route comes to an end, and doesn't crash unless memory runs out.
+- No jump comes after a fall.
+- Each jump has the climb of some `plant` in the route, or for a dare, no more than that `plant` allows.
+- Only a rest makes the legs stronger, and no jump is made on stronger legs than the route started with.
+- The note is about the closest jump, or the first of them in a tie, and so about the fall if there is one.
+- The marks to be printed include every jump's fan, and have mud just when there's a fall. With no
+  jumps, there are no marks.
+
+Proved of one dare, rest or figure by itself:
+- A dare chooses as "Dares" says. It never falls if any of its choices would cross, and gets its
+  print whenever one would.
+- A rest gives back its strength, up to the starting legs. It leaves no speed, and exactly the same
+  place, heading and side.
+- Coming back from a figure restores exactly the place, heading and side that it began with. It
+  leaves no speed, and the weaker of the legs that it began and ended with.
+
+It's only tested that a route does each of those three where it's written, from the right start and
+with the right numbers, and does nothing else there.
 
 The compiler also checks that following a route and printing its cloth use no clock or chance.
 
-The proofs stop before the page. They don't say where a mark is or what it looks like, that it
-reaches the SVG, or that the drawing can't crash. These are only tested:
+The proofs don't cover the picture: where a mark is, what it looks like, that it reaches the SVG, or
+that drawing it can't crash. No test opens a cloth in a browser either, and a mark that's in the SVG
+may fail to show there, as REVIEWS.md describes.
+
+These are only tested:
 - **Reading a route,** including which routes are accepted, the count of uses, and the messages for
   the others.
 - **The trip,** against a simple model: that no jump is skipped, that repeats tire the legs, each
@@ -140,9 +148,9 @@ reaches the SVG, or that the drawing can't crash. These are only tested:
   turned and flipped with the vaulter, the print on each side of each grade's edge and of a fall's
   30°, and the size and place of the mud. Each grade has more ornament than any safer one, for every
   amount that a jump can have to spare.
-- **The finished cloth,** which is read back from its SVG: every shape of every jump, that a fall's
-  mud is big enough to see, the note, the repeats and that their spokes don't cross, the colors and
-  their slips, the ripples and the crackle. No test renders it.
+- **The finished cloth,** which is read back from its SVG: every shape of every jump, the width of
+  a fall's mud, the note, the repeats and that their spokes don't cross, the colors and
+  their slips, the ripples and the crackle.
 - **The note's words and numbers,** including the angle of a stall, that its advice works, and
   `(dared …)` or `(missed …)` in `--jumps`.
 - **The command:** its output, its exit codes, and that it won't overwrite its route.
