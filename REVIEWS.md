@@ -44,3 +44,48 @@ NOTES.md allows each of these, but each could hurt a user.
   each took under 4 s. README.md's figures for 5,000 whiskers are right.
 - In Chromium: the three rings, long rows, rings of 2,000 whiskers, falls after long routes, and a
   long note, which fits on the cloth's edge.
+
+## 2027-01-06, of 78d79b5
+A second look at the same code, where the review above didn't go. One new bug, which takes an unusual
+command, and three more things for the owner to decide.
+
+### Bug: `--out` destroys a route that's fed in by a here-string
+In bash 5.2:
+
+    yes 'run 40 plant climb 10 turn 7' | head -n 2300 > long.vault
+    ./canal -o long.vault <<< "$(cat long.vault)"
+
+- **The right answer** is exit 2, with long.vault left alone. NOTES.md says that if the input can't be
+  traced to a file, `--out` refuses to overwrite any file that holds a route with no mistakes in it.
+  It does refuse this route by a pipe or by `<`, and the same here-string with 2,200 lines.
+- **What it did:** it exits 0 with "Dry after 2,300 jumps…", and the route is lost under the cloth.
+- A here-document does the same. With `BASH_COMPAT=50`, which asks for bash 5.0's behavior, even a copy
+  of the two-line whisker.vault is lost. I had no zsh or older bash to try.
+
+### The bug above is still there, and starts sooner with a small jump
+In Chromium, `repeat 1000 [ walk 1000 rest 2 ] rest 2 run 2 plant` is bare cloth, and so is the fall
+`repeat 2000 [ walk 1000 rest 2 ] plant`. Each should print its one jump large. Check a fix on these too.
+
+### For the owner to decide
+README.md or NOTES.md allows each of these.
+1. **Should input with no words replace a saved cloth?** With a slip in the name,
+   `cat rigns.vault | ./canal -o rings.svg` exits 0 and replaces the cloth with a bare one. The only
+   signs are cat's error and "No jumps, so no marks."
+2. **Should README.md say where a rest goes in a repeat?** `repeat 12 [ rest 2 run 14 plant climb 83 ]`
+   stays dry. But `repeat 12 [ run 14 plant climb 83 rest 100 ]` falls at jump 2, on legs of 98, since
+   the legs tire after the rest. That follows the rules, but resting after a jump is natural to write.
+3. **Should the note warn when the fans are too small to see?** `repeat 20 [ run 40 plant ]` prints
+   specks that are lost among the ripples, and `repeat 20 [ run 40 plant walk 1000 ]` looks bare.
+
+For the third question of the review above, I ran `repeat 999999999 [ rest 2 run 14 plant climb 83 turn 7 ]`.
+It ends properly, after 61 s, with 15.7 GB of memory and 5.2 GB of SVG.
+
+### What else I tried, and found no bug in
+- 3,000 random routes, with long walks, dares and rests, measured from their SVG. Each with a jump
+  shows whole, and no repeats' spokes cross. There's mud just when it fell, and it's always over 52 wide.
+- Input from a terminal, a socket and a non-blocking pipe, and pipes that stall for 75 s at either end.
+- `--out` with 16 runs saving to one file at once, and killed while saving, which keeps the old file.
+  Names that are 255 bytes long, aren't UTF-8 or begin with `-`, and replacing a cloth of 2.3 GB.
+- Joined files: a second byte order mark, or the same figures twice, is refused with a line number.
+- In Chromium: the smallest fans, flipped, slanting and upright rows, a fall on top of an earlier fan,
+  and mud after the longest routes. 5,000 whiskers show properly, but took 150 s with no GPU.
