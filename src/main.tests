@@ -35,6 +35,17 @@ test "a route isn't overwritten when it comes through a pipe" with scenarios {
   })
 }
 
+test "a file that's one part of a piped route isn't overwritten" with scenarios {
+  figures = "figure petal [ walk 60 turn 90 walk -28 run 20 plant climb 60 dare whisker ]\n"
+  ring = "repeat 12 [ petal turn 30 ]\n"
+  with_tool(() => {
+    write_file("ring.vault", ring)
+    refused = run_command("-o ring.vault", input: figures + ring)
+    expect refused.exit_code == 2 and refused.stdout == "" and refused.stderr.contains("overwrite")
+    expect read_file("ring.vault") == ring
+  })
+}
+
 table Phrase | text: Str {
   run        | "run 9 "
   jump       | "plant climb 5\n"

@@ -41,6 +41,9 @@ spared '"$PROGRAM" --out fall.vault <> fall.vault'
 spared '{ read -r _; "$PROGRAM" --out fall.vault; } < fall.vault'
 spared '"$PROGRAM" --out fall.vault < /dev/null'
 
+# A shell may pass on a copy of the route, as bash does for a long here-string.
+spared 'cp fall.vault copy.vault; "$PROGRAM" --out fall.vault < copy.vault'
+
 # Any other file may be overwritten if the route is redirected, and any but a route if it's piped.
 "$PROGRAM" --out kept.vault < fall.vault 2> note
 cmp cloth.svg kept.vault
