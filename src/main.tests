@@ -1,5 +1,5 @@
 // These tests run the real main on a simulated machine.
-import server/scenarios { CommandResult, read_file, run_command, write_file }
+import server/scenarios { CommandResult, read_file, read_file_bytes, run_command, write_file }
 
 const whisker = "Dry after 1 jump. Jump 1 crossed by a whisker, with 16 momentum to spare.\n"
 
@@ -72,6 +72,40 @@ test "whatever is piped in, a route is never lost, and a cloth can be replaced" 
     expect run_command("in -o cloth.svg").exit_code == 0
     expect run_command("-o cloth.svg", input: spell(piped)).exit_code == 0
     expect read_file("cloth.svg") == printed
+  })
+}
+
+// What a file might be made of: routes, parts of them, cloth, and things that nearly look like it.
+table Scrap | bytes: [u8] {
+  route     | "run 9 plant\n"
+  part      | "repeat 12 [ petal "
+  comment   | "# <svg\n"
+  blank     | "\n"
+  mark      | "\u{feff}"
+  binary    | [0, 255]
+  short     | "<sv"
+  capitals  | "<SVG"
+  svg       | "<svg"
+}
+
+type Scraps = List<Scrap> where it.size <= 3
+
+test "only a file that's empty or begins with <svg is replaced, however the route comes in" (
+  scraps: Scraps,
+) with scenarios {
+  file = each("in", "-", "")
+  held = scraps.flat_map(scrap => copy scrap.bytes)
+  with_tool(() => {
+    write_file("out", held)
+    saving = run_command("{file} -o out", input: "run 10 plant climb 72")
+    if scraps is [] | [:svg, ..] {
+      expect saving == CommandResult { stderr: whisker }
+      expect read_file("out") == run_command("in").stdout
+    } else {
+      expect read_file_bytes("out") == held
+      expect saving.exit_code == 2 and saving.stdout == ""
+      expect saving.stderr.contains("won't overwrite")
+    }
   })
 }
 
