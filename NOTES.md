@@ -1,12 +1,9 @@
 # Notes
 
 ## Open questions about the spec
-The ticket for `rest` doesn't name rules 5 and 9, so they win where it clashes with them.
-1. **Should a rest inside a figure outlast the figure?** Rule 9 says that a figure never gives back
-   strength, so for now it doesn't, and `figure nap [ rest 10 ] nap` leaves the legs as they were.
-2. **How long may rests keep a repeat going?** Only tired legs used to end a huge repeat, and
-   `repeat 999999999999 [ rest 2 ]` would run for hours, or for ages if it's nested. To keep rule 5,
-   the legs give out after 100,000 times round. The owner didn't choose that number.
+1. **Is `--out /dev/stdout` a device when the shell has pointed it at a file?** For now it counts as
+   that file, so that `--out` can't damage a route that way. So `-o /dev/stdout >> page.html` is
+   refused if the page has other text in it. `-o -`, or no `--out`, appends as usual.
 
 ## Rules that must always hold
 1. The same jump with the same strength always ends the same way, wherever it comes in a route.
@@ -22,6 +19,7 @@ The ticket for `rest` doesn't name rules 5 and 9, so they win where it clashes w
    and never gives back strength.
 10. Only a rest makes the legs stronger, and never stronger than they started the route.
 11. A rest never moves the vaulter or marks the cloth.
+12. `--out` never destroys a route or a part of one, however the input arrives.
 
 ## Other rules that a user would notice
 - A line, and so a comment, ends at LF, CR LF or CR.
@@ -53,7 +51,6 @@ The ticket for `rest` doesn't name rules 5 and 9, so they win where it clashes w
 - On a long route the blot of mud grows with the route, so that it's over 40 wide on a cloth of 1800.
 - A fall that stalls within 30° of upright, or at exactly 30°, keeps its solid colors. A worse one
   leaves bare spokes.
-- `--out` refuses to overwrite the route's own file, by any name, and even if it's redirected to
-  standard input. If the input can't be traced to a file, as with a pipe or a terminal, it refuses
-  to overwrite any file that holds a route with no mistakes in it. It replaces any other file, even
-  another route.
+- `--out` judges a link by the file that it leads to. `<svg` has to be the file's very first bytes. A
+  file that isn't empty and can't be read is left alone too, with exit code 2.
+- A mistake in the route is reported before any refusal to overwrite.

@@ -15,8 +15,11 @@ Open the SVG in a browser. A note on how it went is printed on the cloth's edge,
 
 `--legs N` sets the strength to start with, and `--jumps` lists every jump, which helps in tuning a
 route. The exit code is 0 for any cloth, even with a fall, 1 for a mistake in the route, 2 for a bad
-option, unreadable input or an `--out` that could overwrite the route, and 3 if the cloth can't be
-written.
+option, unreadable input or a file that `--out` won't overwrite, and 3 if the cloth can't be written.
+
+`--out` (or `-o`) replaces an existing file only if it's empty or begins with `<svg`, and leaves any
+other alone. It can also save to a pipe or a device. The shell's `>` and `>>` aren't guarded, so
+`./canal ring.vault > ring.vault` destroys the route.
 
 Beware that thousands of close jumps make a file of hundreds of megabytes. 5,000 whiskers come to about
 260 MB, and printing a cloth takes about three times its size in memory.

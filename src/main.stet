@@ -11,9 +11,9 @@ import ./vault
 // Sends a canal vaulter along the route in FILE, or on standard input, and prints the cloth as SVG.
 data Options {
   file: cli.FileOrDash?,
-  out: cli.FileOrDash?,                 // save the SVG here, and don't print it
+  out: cli.FileOrDash?,  // save the SVG here, over a file only if it's empty or begins with <svg
   legs: vault.Legs = vault.fresh_legs,  // the strength to start with
-  jumps: Bool,                          // list how each jump went
+  jumps: Bool,  // list how each jump went
 }
 
 Options is cli.Cli { file as "FILE", out as "-o --out SVG", legs as "--legs N" }
@@ -21,21 +21,8 @@ Options is cli.Cli { file as "FILE", out as "-o --out SVG", legs as "--legs N" }
 type Failure =
   | bad_route(route.Mistake)
   | unreadable(Text)
-  | would_overwrite
-  | might_overwrite
+  | would_overwrite(Text)
   | unwritable(Text)
-
-// A route as it was read. `stat` identifies its file, even one that's redirected to standard input.
-data Source { bytes: List<u8>, stat: io.Stat? }
-
-fn read_source(file: Path?) -> Source {
-  if file is some(path) {
-    return Source { bytes: io.reader(path).read_all(), stat: io.stat(path) }
-  }
-
-  redirected = io.open_stdin() else return Source { bytes: io.read_stdin(), stat: none }
-  Source { bytes: redirected.read_all(), stat: redirected.stat() }
-}
 
 fn read_route(bytes: [u8]) -> route.Route {
   text = bytes.utf8() else fail Failure.unreadable("the route isn't UTF-8 text")
@@ -44,30 +31,24 @@ fn read_route(bytes: [u8]) -> route.Route {
 
 fn path_of(file: cli.FileOrDash?) -> Path? { (try file).path() }
 
-fn is_route(bytes: [u8]) -> Bool {
-  _ = read_route(bytes) catch _ { return false }
-  not bytes.trim().is_empty()
-}
-
-fn refuse_to_overwrite(source: Source, out: Path) {
+// There's no telling which files the input was made from, so any file but a cloth could be one.
+fn refuse_to_overwrite(out: Path) {
   found = io.stat(out) catch e { fail Failure.unwritable("{e}") }
   target = found else return
-  if target.kind != :file { return }
-  if source.stat is some(stat) and stat.kind == :file {
-    if target.is_same_file(stat) { fail Failure.would_overwrite }
-    return
-  }
-
-  // Input such as a pipe's can't be traced to a file, so any route could be where it came from.
-  contents = io.read(out) catch e { fail Failure.unwritable("{e}") }
-  if is_route(contents) { fail Failure.might_overwrite }
+  if target.kind != :file or target.size == 0 { return }
+  start = io.open(out).read_exact(0, 4) catch e { fail Failure.would_overwrite("{e}") }
+  if start is some(bytes) and bytes == "<svg".bytes { return }
+  fail Failure.would_overwrite("\"{out.display()}\": it isn't empty, and doesn't begin with <svg")
 }
 
 fn run(options: Options) {
-  source = read_source(path_of(options.file)) catch e { fail Failure.unreadable("{e}") }
+  source = io.reader_or_stdin(path_of(options.file)).read_all() catch e {
+    fail Failure.unreadable("{e}")
+  }
+
   out = path_of(options.out)
-  made = trip.follow(read_route(source.bytes), options.legs)
-  if out is some(target) { refuse_to_overwrite(source, target) }
+  made = trip.follow(read_route(source), options.legs)
+  if out is some(target) { refuse_to_overwrite(target) }
   svg = cloth.print(made)
   io.save_or_print(out, add => add(svg)) catch e { fail Failure.unwritable("{e}") }
   if options.jumps {
@@ -87,8 +68,7 @@ fn main() -> u8 {
     return match failure {
       :bad_route(mistake) => report_error(1, "line {mistake.line}: {mistake.message}")
       :unreadable(message) => report_error(2, message)
-      :would_overwrite => report_error(2, "the cloth would overwrite its own route")
-      :might_overwrite => report_error(2, "the cloth would overwrite a route, perhaps its own")
+      :would_overwrite(message) => report_error(2, "won't overwrite {message}")
       :unwritable(message) => report_error(3, "the cloth wasn't written: {message}")
     }
   }

@@ -21,8 +21,11 @@ test "the cloth can be saved, but not over its route" with scenarios {
   with_tool(() => {
     expect run_command("in -o cloth.svg") == CommandResult { stderr: whisker }
     expect read_file("cloth.svg") == run_command("in").stdout
-    expect run_command("in -o ./in")
-      == CommandResult { exit_code: 2, stderr: "canal: the cloth would overwrite its own route\n" }
+    expect run_command("in -o ./in") == CommandResult {
+      exit_code: 2,
+      stderr: "canal: won't overwrite \"./in\": it isn't empty, and doesn't begin with <svg\n",
+    }
+
     expect read_file("in") == "run 10 plant climb 72\n"
     expect run_command("in -o nowhere/cloth.svg").exit_code == 3
   })
@@ -43,6 +46,21 @@ test "a file that's one part of a piped route isn't overwritten" with scenarios 
     refused = run_command("-o ring.vault", input: figures + ring)
     expect refused.exit_code == 2 and refused.stdout == "" and refused.stderr.contains("overwrite")
     expect read_file("ring.vault") == ring
+  })
+}
+
+const old_cloth = "<svg xmlns=\"http://www.w3.org/2000/svg\"></svg>\n"
+
+test "another route isn't overwritten, but an old cloth is" with scenarios {
+  with_tool(() => {
+    write_file("b.vault", "run 14 plant climb 83\n")
+    write_file("old.svg", old_cloth)
+    expect run_command("in -o b.vault").exit_code == 2
+    expect run_command("b.vault -o old.svg") == CommandResult {
+      stderr: "Dry after 1 jump. Jump 1 crossed by a whisker, with 1 momentum to spare.\n",
+    }
+
+    expect read_file("old.svg") == run_command("b.vault").stdout
   })
 }
 

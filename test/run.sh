@@ -19,7 +19,7 @@ refused() {
   code=0
   "$PROGRAM" "$@" 2> note || code=$?
   test "$code" -eq 2
-  grep -qx 'canal: the cloth would overwrite its own route' note
+  grep -q "^canal: won't overwrite " note
   cmp fall.vault kept.vault
 }
 refused fall.vault --out hard.vault
@@ -28,7 +28,7 @@ refused soft.vault --out fall.vault
 refused --out fall.vault < fall.vault
 refused - --out soft.vault < fall.vault
 
-# Where the input can't be traced to its file, no route is overwritten.
+# Nor where the input can't be traced to its file.
 spared() {
   code=0
   sh -c "$1" 2> note || code=$?
@@ -44,12 +44,25 @@ spared '"$PROGRAM" --out fall.vault < /dev/null'
 # A shell may pass on a copy of the route, as bash does for a long here-string.
 spared 'cp fall.vault copy.vault; "$PROGRAM" --out fall.vault < copy.vault'
 
-# Any other file may be overwritten if the route is redirected, and any but a route if it's piped.
-"$PROGRAM" --out kept.vault < fall.vault 2> note
-cmp cloth.svg kept.vault
+# Other files are spared too, unless they're empty or begin with <svg.
+refused --out kept.vault < fall.vault
 echo old > piped.svg
-cat fall.vault | "$PROGRAM" --out piped.svg 2> note
-cmp cloth.svg piped.svg
+spared 'cat fall.vault | "$PROGRAM" --out piped.svg'
+test "$(cat piped.svg)" = old
+for start in '' '<svg'; do
+  printf '%s' "$start" > piped.svg
+  cat fall.vault | "$PROGRAM" --out piped.svg 2> note
+  cmp cloth.svg piped.svg
+done
+
+# A pipe or a device is written to, and never read.
+mkfifo pipe
+timeout 60 cat pipe > through.svg &
+timeout 60 "$PROGRAM" fall.vault --out pipe 2> note
+wait
+cmp cloth.svg through.svg
+"$PROGRAM" fall.vault --out /dev/stdout 2> note | cmp cloth.svg -
+"$PROGRAM" fall.vault --out /dev/null 2> note
 
 # A long route, with 2,000 of the richest fans.
 yes 'run 14 plant climb 83 turn 7' | head -n 2000 > long.vault
