@@ -154,6 +154,25 @@ test "every fall is big enough to see, wherever the route has been" (
   expect mud_width(svg) > 40.0
 }
 
+test "a jump far from the start prints as it does alone" {
+  (laps, jump) = each((6000, "run 14 plant climb 84"), (1000, "run 2 plant"), (2000, "plant"))
+  expect print(trip_of("repeat {laps} [ walk 1000 rest 2 ] rest 2 {jump}")) == print(trip_of(jump))
+}
+
+// A browser reads a number as a 32-bit float, which can't even hold every whole number past 2^24.
+// Chromium drops a repeat that's placed beyond 2^25, and a shape that's beyond 2^31.
+fn check_fits_a_browser(svg: Str) {
+  points = ink.extremes(reader.layers(svg)) + reader.repeats(svg).map(repeat => repeat.place)
+  for point in points { expect point.distance_to(plane.origin) < 16_777_216.0 }
+}
+
+test "a fall far from the first jump is within a browser's reach" {
+  hike = "repeat 100000 [ {"walk 1000 ".repeat(8)} rest 2 ]"
+  svg = print(trip_of("run 10 plant turn 200 {hike} rest 2 run 14 plant climb 84"))
+  check_fits_a_browser(svg)
+  expect mud_width(svg) > 40.0
+}
+
 // Which side of the line from `a` to `b` a point is on.
 fn side(a: Point, b: Point, point: Point) -> F64 {
   (b.x - a.x) * (point.y - a.y) - (b.y - a.y) * (point.x - a.x)
