@@ -31,12 +31,12 @@ type Daring = Int where 68 <= it <= 86
 data Hop { turn: route.Degrees, flips: Bool, climb: Daring }
 type Hops = List<Hop> where 1 <= it.size <= 5
 
-fn trip_by(hops: [Hop]) -> Trip {
+fn spell(hops: [Hop]) -> Text {
   lines: List<Text> = hops.map(hop => {
     "turn {hop.turn} {if hop.flips { "flip" } else { "" }} run 14 plant climb {hop.climb}"
   })
 
-  trip_of(lines.join("\n"))
+  lines.join("\n")
 }
 
 // The SVG rounds each number to a tenth.
@@ -102,7 +102,7 @@ fn check_cloth(made: Trip) {
 }
 
 test "the cloth repeats every jump of a trip, with mud just if it fell" (hops: Hops) {
-  check_cloth(trip_by(hops))
+  check_cloth(trip_of(spell(hops)))
 }
 
 test "so does the cloth of an extreme trip" {
@@ -170,6 +170,47 @@ test "a fall far from the first jump is within a browser's reach" {
   hike = "repeat 100000 [ {"walk 1000 ".repeat(8)} rest 2 ]"
   svg = print(trip_of("run 10 plant turn 200 {hike} rest 2 run 14 plant climb 84"))
   check_fits_a_browser(svg)
+  expect mud_width(svg) > 40.0
+}
+
+type Digits = Int where 0 <= it <= 5
+
+// A straight walk of 10^digits rounds, which leaves the heading and the legs as they were.
+data Hike { turn: route.Degrees, paces: route.SignedPaces, digits: Digits }
+
+fn Hike.words(self) -> Text {
+  "turn {@turn} repeat {10.pow(@digits)} [ walk {@paces} rest 2 ] rest 2 turn {-@turn}"
+}
+
+fn on_cloth(point: Point, repeat: reader.Repeat) -> Point {
+  Point { x: repeat.place.x + repeat.scale * point.x, y: repeat.place.y + repeat.scale * point.y }
+}
+
+test "however far the vaulter walks before the first jump, the cloth looks the same" (
+  hike: Hike,
+  hops: Hops,
+) {
+  jumps = each(spell(hops), "figure hops [ {spell(hops)} ] hops turn 90 hops")
+  near = print(trip_of(jumps))
+  far = print(trip_of("{hike.words()} {jumps}"))
+  check_fits_a_browser(far)
+
+  // A point may round to the next tenth, and so may a dot's width.
+  (wanted, found) = (ink.extremes(reader.layers(near)), ink.extremes(reader.layers(far)))
+  (repeats, far_repeats) = (reader.repeats(near), reader.repeats(far))
+  expect found.size == wanted.size and far_repeats.size == repeats.size
+  for number, repeat in repeats {
+    for at, point in found {
+      expect on_cloth(point, far_repeats[number]).distance_to(on_cloth(wanted[at], repeat))
+        < 0.15 + 0.25 * repeat.scale
+    }
+  }
+}
+
+test "however far apart its jumps are, a browser can show a fall" (hops: Hops, hike: Hike) {
+  svg = print(trip_of("run 40 plant {hike.words()} {spell(hops)} plant"))
+  check_fits_a_browser(svg)
+  check_repeats(svg)
   expect mud_width(svg) > 40.0
 }
 
