@@ -20,6 +20,7 @@
 10. Only a rest makes the legs stronger, and never stronger than they started the route.
 11. A rest never moves the vaulter or marks the cloth.
 12. `--out` never destroys a route or a part of one, however the input arrives.
+13. However far the vaulter walks before the first jump, the cloth looks the same.
 
 ## Other rules that a user would notice
 - A line, and so a comment, ends at LF, CR LF or CR.

@@ -51,13 +51,16 @@ fn is_same_shape(printed: Shape, drawn: Shape) -> Bool {
   }
 }
 
-// The cloth has each jump's fan, shape for shape and in order, and no other marks.
+// The cloth has each jump's fan, shape for shape and in order, and no other marks. They're measured
+// from the first pole.
 fn check_marks(made: Trip, svg: Str) {
   printed = reader.layers(svg)
   blot = least_blot(made)
+  first = made.plantings[0].foot
   var next = 0
   for planting in made.plantings {
-    for drawn in fan.draw(planting, blot) {
+    foot = Point { x: planting.foot.x - first.x, y: planting.foot.y - first.y }
+    for drawn in fan.draw(Planting { ..planting, foot }, blot) {
       expect next < printed.size
       expect printed[next].ink == drawn.ink and printed[next].shapes.size == drawn.shapes.size
       for at, shape in drawn.shapes { expect is_same_shape(printed[next].shapes[at], shape) }
@@ -70,7 +73,7 @@ fn check_marks(made: Trip, svg: Str) {
 }
 
 // The route is repeated past every edge of the cloth, and one repeat is whole and in the middle.
-fn check_repeats(svg: Str) {
+fn check_repeats(svg: Str, overhang: F64 = 0.0) {
   marks = plane.bounds(ink.extremes(reader.layers(svg))) else panic("the route has marks")
   boxes = reader.repeats(svg).map(repeat => plane.Bounds {
     left: repeat.place.x + repeat.scale * marks.left,
@@ -82,7 +85,8 @@ fn check_repeats(svg: Str) {
   middles = boxes.filter(box => box.center().distance_to(Point { x: 900.0, y: 600.0 }) < 5.0)
   expect middles.size == 1
   middle = middles[0]
-  expect middle.left > 0.0 and middle.right < 1800.0 and middle.top > 0.0 and middle.bottom < 1200.0
+  expect middle.left > -overhang and middle.right < 1800.0 + overhang
+  expect middle.top > -overhang and middle.bottom < 1200.0 + overhang
 
   // It's scaled to fit, and not shrunk to a speck.
   expect middle.width() > 1800.0 / 6.0 or middle.height() > 1200.0 / 6.0
@@ -210,8 +214,24 @@ test "however far the vaulter walks before the first jump, the cloth looks the s
 test "however far apart its jumps are, a browser can show a fall" (hops: Hops, hike: Hike) {
   svg = print(trip_of("run 40 plant {hike.words()} {spell(hops)} plant"))
   check_fits_a_browser(svg)
-  check_repeats(svg)
   expect mud_width(svg) > 40.0
+
+  // A vast route's margin shrinks to nothing, and a repeat's place is rounded to a tenth.
+  check_repeats(svg, overhang: 0.051)
+}
+
+test "the marks of a vast route lie just where the layout puts them" {
+  made =
+    trip_of("run 9 plant {Hike { turn: 200, paces: 1000, digits: each(2, 3, 5) }.words()} plant")
+  svg = print(made)
+  planned = layout.arrange(marks(made), width, height) else panic("a fall leaves marks")
+  first = reader.Repeat { place: planned.places[0], scale: planned.scale }
+  printed = reader.repeats(svg)[0]
+  (wanted, found) = (ink.extremes(marks(made)), ink.extremes(reader.layers(svg)))
+  expect found.size == wanted.size
+  for at, point in found {
+    expect is_near(on_cloth(point, printed), on_cloth(wanted[at], first))
+  }
 }
 
 // Which side of the line from `a` to `b` a point is on.

@@ -20,6 +20,18 @@ pub type Shape =
 // Shapes that are printed together. A later layer covers an earlier one.
 pub data Layer { ink: Ink, shapes: List<Shape> }
 
+fn Shape.scaled(self, factor: F64) -> Shape {
+  match self {
+    :polygon(corners) => :polygon(corners.map(corner => corner.scaled(factor)))
+    :blob(corners) => :blob(corners.map(corner => corner.scaled(factor)))
+    :dot(center, radius) => :dot(center.scaled(factor), radius * factor)
+  }
+}
+
+pub fn Layer.scaled(self, factor: F64) -> Layer {
+  Layer { ink: @ink, shapes: @shapes.map(shape => shape.scaled(factor)) }
+}
+
 pub fn number(value: F64) -> Text { value.to_fixed(1) }
 
 pub fn pair(point: Point) -> Text { "{number(point.x)},{number(point.y)}" }

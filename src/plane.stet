@@ -10,6 +10,10 @@ pub fn Point.toward(self, heading: F64, distance: F64) -> Point {
   Point { x: @x + distance * radians.cos(), y: @y + distance * radians.sin() }
 }
 
+pub fn Point.seen_from(self, other: Point) -> Point { Point { x: @x - other.x, y: @y - other.y } }
+
+pub fn Point.scaled(self, factor: F64) -> Point { Point { x: @x * factor, y: @y * factor } }
+
 pub fn Point.distance_to(self, other: Point) -> F64 { (other.x - @x).hypot(other.y - @y) }
 
 pub fn Point.halfway_to(self, other: Point) -> Point {
