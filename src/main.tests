@@ -127,6 +127,19 @@ test "only a file that's empty or begins with <svg is replaced, however the rout
   })
 }
 
+test "input with no words doesn't wipe a saved cloth" with scenarios {
+  source = each("", "\n  # run 10 plant\n\n")
+  with_tool(() => {
+    write_file("rings.svg", old_cloth)
+    refused = run_command("-o rings.svg", input: source)
+    expect refused.exit_code == 1 and refused.stderr.starts_with("canal: line 1: ")
+    expect refused.stdout == "" and read_file("rings.svg") == old_cloth
+    expect run_command("", input: source) == refused
+    write_file("in", source)
+    expect run_command("in -o new.svg") == refused and read_file("new.svg") is none
+  })
+}
+
 test "weaker legs turn a whisker into a fall, which isn't an error" with scenarios {
   with_tool(() => {
     fall = run_command("in --legs 99 --jumps")
