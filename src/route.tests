@@ -36,6 +36,21 @@ test "every line is read and counted, however the lines end" (lines: List<Line>)
   expect complaint(source + "]") == "{lines.size + 1}: this ] closes no `repeat`"
 }
 
+table Filler | text: Str {
+  space      | " "
+  tab        | "\t"
+  lf         | "\n"
+  cr         | "\r"
+  comment    | "# run 9 plant\n"
+}
+
+test "a route needs a word, but no jump" (has_byte_order_mark: Bool, fillers: List<Filler>) {
+  wordless = (if has_byte_order_mark { "\u{feff}" } else { "" })
+    + fillers.map(filler => filler.text).join("")
+  expect complaint(wordless + each("", "# flip")) == "1: the route has no words"
+  expect complaint(wordless + each("flip", "figure a [ ]", "repeat 1 [ ]")) == "accepted"
+}
+
 test "numbers are accepted up to their limits, and no further" {
   expect parse("run 1 run 1000 walk -1000 plant climb 100 turn 725").steps
     == [:run(1), :run(1000), :walk(-1000), :jump(100), :turn(5)]
