@@ -42,8 +42,8 @@
   than that use began with.
 - A richer fan has no fewer spokes, and more ornament at each closer grade. A crown may vary within
   its grade, so a closer fan can have up to 9 fewer shapes, of about 300, than a slightly safer one.
-- A route with no jumps prints bare cloth. The ripples and the crackle belong to the cloth, and are
-  the same for every route.
+- A route with words but no jumps prints bare cloth, even if it only defines a figure. The ripples
+  and the crackle belong to the cloth, and are the same for every route.
 - A fall's note names the highest climb that would have crossed. If none would, it asks for more
   speed, or blames the legs if even top speed wouldn't do.
 - A dry trip's note names its closest jump, or the first of them if there's a tie.

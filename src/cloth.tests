@@ -16,7 +16,8 @@ test "a jump always prints, with its note on the selvedge" (jump: vault.Jump) {
 }
 
 test "running, walking and turning leave the cloth bare" {
-  expect print(trip_of("run 9 turn 40 flip walk 3")) == print(trip_of(""))
+  expect print(trip_of("run 9 turn 40 flip walk 3"))
+    == print(trip.follow(route.Route { steps: [] }, 100))
 }
 
 test "a route prints the same every time, in all three colors and crackled" {
@@ -315,7 +316,7 @@ test "a jump that follows a fall isn't printed" {
 }
 
 test "every cloth has the same size, ground and crackle, with the route between them" {
-  svg = print(trip_of(each("", "plant", "run 10 plant climb 72", "repeat 9 [ run 999 plant ]")))
+  svg = print(trip_of(each("flip", "plant", "run 10 plant climb 72", "repeat 9 [ run 999 plant ]")))
   expect svg.starts_with(`<svg xmlns="http://www.w3.org/2000/svg" viewBox="0 0 1800 1256">`)
   ground = """
     <rect width="1800.0" height="1200.0" fill="{Ink.indigo.color}"/>

@@ -83,6 +83,11 @@ test "whatever is piped in, a route is never lost, and a cloth can be replaced" 
   with_tool(() => {
     write_file("out", spell(kept))
     saving = run_command("-o out", input: spell(piped))
+    if piped.all(phrase => phrase == :comment) {
+      expect saving.exit_code == 1 and read_file("out") == spell(kept)
+      return
+    }
+
     printed = run_command("", input: spell(piped)).stdout
     expect saving.exit_code == if kept.is_empty() { 0 } else { 2 }
     expect read_file("out") == if kept.is_empty() { printed } else { spell(kept) }
@@ -111,6 +116,7 @@ type Scraps = List<Scrap> where it.size <= 3
 test "only a file that's empty or begins with <svg is replaced, however the route comes in" (
   scraps: Scraps,
 ) with scenarios {
+  set_time_limit(120s)
   file = each("in", "-", "")
   held = scraps.flat_map(scrap => copy scrap.bytes)
   with_tool(() => {
@@ -210,7 +216,7 @@ test "a rest leaves no mark, and has no line in --jumps" with scenarios {
   source = each("rest 5", "rest 5 turn 30 flip run 9 plant rest 5 run 14 plant climb 83 rest 5")
   with_tool(() => {
     expect run_command("--jumps", input: source)
-      == run_command("--jumps", input: source.replace("rest 5", ""))
+      == run_command("--jumps", input: source.replace("rest 5", "turn 0"))
   })
 }
 

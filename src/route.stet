@@ -231,7 +231,10 @@ pub fn parse(source: Str) -> Route {
 
   // `lines` ends a line only at LF, and a comment mustn't run on past a lone CR.
   text = source.replace("\r\n", "\n").replace("\r", "\n")
-  var words = split_words(text), draft = Draft {}, figures = List<List<Step>>(), names = Names()
+  var words = split_words(text)
+  if words.is_empty() { fail Mistake { line: 1, message: "the route has no words" } }
+
+  var draft = Draft {}, figures = List<List<Step>>(), names = Names()
   var uses = 0, uses_of = List<Int>()
   while words.pop_front() is some(verb) {
     invariant names.size == figures.size and every _, number in names { number < names.size }

@@ -11,7 +11,7 @@ test "every word is read" {
 test "comments, line ends and tight brackets don't matter" {
   expect parse("\u{feff}repeat 2[plant # één ]\r\n\tclimb 4]").steps
     == [:repeat(2), :jump(4), :again]
-  expect parse("# nothing\n").steps.is_empty()
+  expect parse("# nothing\nflip").steps == [:flip]
 }
 
 test "a comment ends at a lone carriage return" {
@@ -32,7 +32,7 @@ test "every line is read and counted, however the lines end" (lines: List<Line>)
     source.add("run {line.paces}{if line.has_comment { " # flip" } else { "" }}{line.end.text}")
   }
 
-  expect parse(source).steps == lines.map(line => Step.run(line.paces))
+  expect parse(source + "flip").steps == lines.map(line => Step.run(line.paces)) + [:flip]
   expect complaint(source + "]") == "{lines.size + 1}: this ] closes no `repeat`"
 }
 

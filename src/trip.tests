@@ -200,7 +200,9 @@ fn spell(phrases: [Phrase], edit figures: List<Text>) -> Text {
 fn route_of(phrases: [Phrase]) -> Route {
   var figures = List<Text>()
   words = spell(phrases, edit figures)
-  route.parse(figures.join("") + words)
+
+  // A route needs a word, even if there are no phrases.
+  route.parse("{figures.join("")}{words} turn 0")
 }
 
 fn uses_in(phrases: [Phrase]) -> Int {

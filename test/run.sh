@@ -32,14 +32,16 @@ refused - --out soft.vault < fall.vault
 spared() {
   code=0
   sh -c "$1" 2> note || code=$?
-  test "$code" -eq 2
+  test "$code" -eq "${2:-2}"
   cmp fall.vault kept.vault
 }
 spared 'cat fall.vault | "$PROGRAM" --out fall.vault'
 spared 'sed s/60/59/ fall.vault | "$PROGRAM" /dev/stdin --out soft.vault'
 spared '"$PROGRAM" --out fall.vault <> fall.vault'
-spared '{ read -r _; "$PROGRAM" --out fall.vault; } < fall.vault'
-spared '"$PROGRAM" --out fall.vault < /dev/null'
+
+# With no words left to read, the mistake is reported first.
+spared '{ read -r _; "$PROGRAM" --out fall.vault; } < fall.vault' 1
+spared '"$PROGRAM" --out fall.vault < /dev/null' 1
 
 # A shell may pass on a copy of the route, as bash does for a long here-string.
 spared 'cp fall.vault copy.vault; "$PROGRAM" --out fall.vault < copy.vault'
