@@ -32,6 +32,11 @@ test "legs can give out before any jump" {
   expect summary(trip_of("repeat 99 [] plant")) == "No jumps, so no marks. Then the legs gave out."
 }
 
+test "a huge repeat that rests stops at 5,000 jumps" {
+  expect summary(trip_of("repeat 999999 [ rest 2 run 40 plant turn 7 ]\n"))
+    == "Dry after 5,000 jumps. Jump 1 crossed with ease, with 10333 momentum to spare. Stopped at the limit of 5,000 jumps."
+}
+
 test "a fall's note has its true numbers, and advice that works" (jump: Jump) {
   momentum = jump.legs * 150 * jump.run_up / (jump.run_up + 5)
   needed = 3000 + 97 * jump.climb
