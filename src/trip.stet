@@ -26,6 +26,9 @@ pub type Trip { pub readonly plantings: List<Planting>, pub readonly ending: End
   claim every at in 0..@plantings.size - 1 { @plantings[at].jump.crosses() }
   claim (@ending == :fell) == (@plantings.last() is some(last) and not last.jump.crosses())
 
+  // Every jump is drawn in memory, so no way of writing a route may make more than this.
+  claim @plantings.size <= 5000
+
 type Vaulter {
   legs: Legs,
   run_up: vault.RunUp = 0,
