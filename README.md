@@ -87,8 +87,14 @@ A rest never takes the legs above what they started the route with: 100, or the 
 `--legs`. Place, heading and side stay as they are. It has no line in `--jumps`, but later jumps show
 the rested legs. Once the vaulter has fallen or the legs have given out, a rest comes too late.
 
-A repeat with a rest in it still costs 2 each time round. So that every route comes to an end, its
-repeats may go round again 100,000 times in all. At the next, the legs give out, rested or not.
+A repeat with a rest in it still costs 2 each time round.
+
+## Limits
+A trip that's stopped by a limit prints all that was stamped, and the exit code is 0.
+- **5,000 jumps,** however they're written. If the trip reaches another `plant`, it ends there without
+  jumping, and its note ends "Stopped at the limit of 5,000 jumps."
+- **100,000 times round.** A route's repeats may go round again that many times in all. At the next,
+  the legs give out, rested or not.
 
 ## Examples
 | In examples/ | |

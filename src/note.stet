@@ -38,9 +38,17 @@ fn closest_jump(made: Trip) -> Size? {
   made.plantings.find_min_by(planting => planting.jump.spare())
 }
 
+fn ending_remark(ending: trip.Ending) -> Text {
+  match ending {
+    :finished | :fell => ""
+    :worn_out => " Then the legs gave out."
+    :jump_limit => " Stopped at the limit of {trip.most_jumps.with_commas()} jumps."
+  }
+}
+
 // The note that's printed on the cloth's edge.
 pub fn summary(made: Trip) -> Text {
-  ending = if made.ending is :worn_out { " Then the legs gave out." } else { "" }
+  ending = ending_remark(made.ending)
   closest = closest_jump(made) else return "No jumps, so no marks.{ending}"
   jump = made.plantings[closest].jump
   if not jump.crosses() {

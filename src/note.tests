@@ -37,6 +37,24 @@ test "a huge repeat that rests stops at 5,000 jumps" {
     == "Dry after 5,000 jumps. Jump 1 crossed with ease, with 10333 momentum to spare. Stopped at the limit of 5,000 jumps."
 }
 
+test "a trip that ends some other way at jump 5,000 doesn't mention the limit" {
+  (last, wanted) = each(
+    (
+      "run 10 plant",
+      "Dry after 5,000 jumps. Jump 1 crossed with ease, with 7000 momentum to spare.",
+    ),
+    (
+      "run 10 plant repeat 99 [ ] plant",
+      "Dry after 5,000 jumps. Jump 1 crossed with ease, with 7000 momentum to spare. Then the legs gave out.",
+    ),
+    (
+      "run 14 plant climb 84 plant",
+      "Mud! Jump 5000 stalled 7.4° short of upright, with 11052 of the 11148 momentum it needed. Climb 83 would have crossed.",
+    ),
+  )
+  expect summary(trip_of("repeat 4999 [ rest 2 run 10 plant ] rest 2 {last}")) == wanted
+}
+
 test "a fall's note has its true numbers, and advice that works" (jump: Jump) {
   momentum = jump.legs * 150 * jump.run_up / (jump.run_up + 5)
   needed = 3000 + 97 * jump.climb

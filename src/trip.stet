@@ -10,6 +10,8 @@ const pace = 3.0      // in hands
 // How many times a route's repeats may go round again, in all. Only rests can take it past 49.
 const most_laps = 100_000
 
+pub const most_jumps = 5000
+
 // A jump, and where it was made. Its fan opens to the vaulter's left, unless it's flipped.
 pub data Planting {
   jump: Jump,
@@ -19,7 +21,7 @@ pub data Planting {
   dared: Closeness? = none,
 }
 
-pub type Ending = finished | fell | worn_out
+pub type Ending = finished | fell | worn_out | jump_limit
 
 pub type Trip { pub readonly plantings: List<Planting>, pub readonly ending: Ending }
   // Nothing comes after a fall, and a trip is called a fall exactly when it has one.
@@ -28,6 +30,7 @@ pub type Trip { pub readonly plantings: List<Planting>, pub readonly ending: End
 
   // Every jump is drawn in memory, so no way of writing a route may make more than this.
   claim @plantings.size <= 5000
+  claim if @ending == :jump_limit { @plantings.size == 5000 }
 
 type Vaulter {
   legs: Legs,
@@ -194,6 +197,10 @@ pub fn follow(plan: Route, legs: Legs) -> Trip uses nothing {
       }
       :turn(degrees) => vaulter.heading = (vaulter.heading + degrees) % 360
       :flip => vaulter.is_flipped = not vaulter.is_flipped
+      :jump(_) | :dare(_, _) if plantings.size == most_jumps => return Trip {
+        plantings,
+        ending: :jump_limit,
+      }
       :jump(climb) => plantings.push(vaulter.jump(climb))
       :dare(highest, grade) => plantings.push(vaulter.dare(highest, grade))
       :use(figure) => {

@@ -145,6 +145,21 @@ test "a huge repeat comes to an end, however it rests" {
   expect trip_of(source).ending == :worn_out
 }
 
+test "a trip makes 5,000 jumps however they're written, and ends at the next plant" {
+  full = each(
+    "run 9 plant ".repeat(5000),
+    "repeat 5000 [ rest 2 run 2 plant climb 0 dare buds ]",
+    "figure row [ {"run 9 plant ".repeat(50)}] {"row ".repeat(100)}",
+  )
+  whole = trip_of("{full} run 9 repeat 3 [ turn 1 ]")
+  expect whole.plantings.size == 5000 and whole.ending == :finished
+
+  // The trip ends before a jump that would fall, and before the legs could give out.
+  next = each("plant", "run 9 plant dare buds", "figure more [ run 9 plant ] more")
+  stopped = trip_of("{full} {next} repeat 99 [ ]")
+  expect stopped.plantings == whole.plantings and stopped.ending == :jump_limit
+}
+
 test "a rest counts inside a figure, which ends with no more strength than it began with" {
   tired = "repeat 11 [ ]"
   expect legs_of("figure a [ rest 9 run 9 plant ] {tired} a a run 9 plant") == [89, 89, 80]
@@ -237,6 +252,11 @@ fn Model.spare(self, paces: Int, climb: Int) -> Int {
 }
 
 fn Model.leap(edit self, paces: Int, climb: Int) {
+  if @jumps.size == 5000 {
+    @ending = :jump_limit
+    return
+  }
+
   @jumps.push((@legs, paces, climb))
   @paces = 0
   @go(24)

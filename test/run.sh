@@ -72,11 +72,16 @@ yes 'run 14 plant climb 83 turn 7' | head -n 2000 > long.vault
 grep -q '^Dry after 2,000 jumps' note
 tail -n 1 long.svg | grep -q '</svg>'
 
-# Rests can't keep a route going for ever, and all that it stamped is printed.
+# Rests can't keep a route going for ever, and all that it stamped is printed. This is about the
+# largest cloth that there can be.
+echo 'repeat 999999 [ run 20 plant dare whisker rest 2 ]' > whiskers.vault
+"$PROGRAM" whiskers.vault 2> note | tail -n 1 | grep -q '</svg>'
+grep -q '^Dry after 5,000 jumps.* Stopped at the limit of 5,000 jumps.$' note
 echo 'repeat 999999999999 [ repeat 999999999999 [ run 40 plant turn 7 rest 2 ] ]' > endless.vault
 "$PROGRAM" endless.vault --out endless.svg 2> note
-grep -q '^Dry after 100,001 jumps.* Then the legs gave out.$' note
-tail -n 1 endless.svg | grep -q '</svg>'
+grep -q ' Stopped at the limit of 5,000 jumps.</text>' endless.svg
+echo 'repeat 5000 [ run 40 plant turn 7 rest 2 ]' | "$PROGRAM" --out full.svg 2> note
+sed 's/ Stopped at the limit of 5,000 jumps.//' endless.svg | cmp full.svg -
 
 # All 500 uses of a figure of 20,000 words, after a chain of 20,000 figures whose count is vast.
 python3 - > figures.vault <<'END'
