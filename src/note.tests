@@ -55,6 +55,11 @@ test "a trip that ends some other way at jump 5,000 doesn't mention the limit" {
   expect summary(trip_of("repeat 4999 [ rest 2 run 10 plant ] rest 2 {last}")) == wanted
 }
 
+test "strong legs aren't blamed for the limit on going round" {
+  expect summary(trip_of("repeat 100002 [ rest 2 ] run 10 plant\n"))
+    == "No jumps, so no marks. Stopped at the limit of 100,000 times round."
+}
+
 test "a fall's note has its true numbers, and advice that works" (jump: Jump) {
   momentum = jump.legs * 150 * jump.run_up / (jump.run_up + 5)
   needed = 3000 + 97 * jump.climb
