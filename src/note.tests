@@ -60,6 +60,52 @@ test "strong legs aren't blamed for the limit on going round" {
     == "No jumps, so no marks. Stopped at the limit of 100,000 times round."
 }
 
+type Few = Int where 0 <= it <= 2
+
+table Deed | text: Str {
+  jump     | "rest 100 run 40 plant"
+  lap      | "repeat 2 [ ]"
+  rest     | "rest 1"
+}
+
+type Deeds = List<Deed> where it.size <= 8
+
+// The start leaves just a few jumps, times round and tirings, so any of them may run out first.
+test "a dry trip's note gives the true reason if it ends early, and none if it doesn't" (
+  spare_jumps: Few,
+  spare_laps: Few,
+  spare_tirings: Few,
+  deeds: Deeds,
+) {
+  set_time_limit(120s)
+  var jumps: Int = 5000 - spare_jumps
+  var laps: Int = 100_000 - spare_laps
+  var legs: Int = 2 + 2 * spare_tirings
+  tirings = 49 - spare_tirings
+  words = summary(trip_of("""
+    repeat {jumps} [ rest 2 run 40 plant ]
+    repeat {1 + laps - (jumps - 1) - tirings} [ rest 2 ] rest 2
+    repeat {1 + tirings} [ ]
+    {deeds.map(deed => deed.text).join(" ")}
+    """))
+
+  var reason = ""
+  for deed in deeds {
+    if reason != "" { break }
+    match deed {
+      :jump => (jumps, legs) = (jumps + 1, 100)
+      :lap => (laps, legs) = (laps + 1, legs - 2)
+      :rest => legs = min(legs + 1, 100)
+    }
+
+    if jumps > 5000 { reason = " Stopped at the limit of 5,000 jumps." }
+    if laps > 100_000 { reason = " Stopped at the limit of 100,000 times round." }
+    if legs <= 0 { reason = " Then the legs gave out." }
+  }
+
+  expect words.ends_with(" momentum to spare.{reason}")
+}
+
 test "a fall's note has its true numbers, and advice that works" (jump: Jump) {
   momentum = jump.legs * 150 * jump.run_up / (jump.run_up + 5)
   needed = 3000 + 97 * jump.climb
