@@ -21,6 +21,7 @@
 11. A rest never moves the vaulter or marks the cloth.
 12. `--out` never destroys a route or a part of one, however the input arrives.
 13. However far the vaulter walks before the first jump, the cloth looks the same.
+14. When a route ends early, its note gives the true reason.
 
 ## Other rules that a user would notice
 - A line, and so a comment, ends at LF, CR LF or CR.
@@ -36,8 +37,7 @@
   mistake on the line of its `figure` or `dare`.
 - If a repeat would tire the legs to 0, the route ends there, and the note says that the legs gave
   out. A rest after that, or after a fall, comes too late.
-- With no rest, a route's repeats go round again at most 49 times in all, however they nest. With
-  rests they may do so 100,000 times, and at the next the legs give out, however strong they are.
+- With no rest, a route's repeats go round again at most 49 times in all, however they nest.
 - A rest inside a figure counts in full until the figure ends. Then the legs keep no more strength
   than that use began with.
 - A richer fan has no fewer spokes, and more ornament at each closer grade. A crown may vary within

@@ -94,7 +94,8 @@ A trip that's stopped by a limit prints all that was stamped, and the exit code 
 - **5,000 jumps,** however they're written. If the trip reaches another `plant`, it ends there without
   jumping, and its note ends "Stopped at the limit of 5,000 jumps."
 - **100,000 times round.** A route's repeats may go round again that many times in all. At the next,
-  the legs give out, rested or not.
+  the trip ends, with "Stopped at the limit of 100,000 times round." But if that would have tired the
+  legs to 0, the note says "Then the legs gave out.", as it does at any other time.
 
 ## Examples
 | In examples/ | |

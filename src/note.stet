@@ -42,6 +42,7 @@ fn ending_remark(ending: trip.Ending) -> Text {
   match ending {
     :finished | :fell => ""
     :worn_out => " Then the legs gave out."
+    :lap_limit => " Stopped at the limit of {trip.most_laps.with_commas()} times round."
     :jump_limit => " Stopped at the limit of {trip.most_jumps.with_commas()} jumps."
   }
 }

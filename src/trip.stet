@@ -8,7 +8,7 @@ pub const tiring = 2  // The strength that's lost each time that a repeat goes r
 const pace = 3.0      // in hands
 
 // How many times a route's repeats may go round again, in all. Only rests can take it past 49.
-const most_laps = 100_000
+pub const most_laps = 100_000
 
 pub const most_jumps = 5000
 
@@ -21,7 +21,7 @@ pub data Planting {
   dared: Closeness? = none,
 }
 
-pub type Ending = finished | fell | worn_out | jump_limit
+pub type Ending = finished | fell | worn_out | lap_limit | jump_limit
 
 pub type Trip { pub readonly plantings: List<Planting>, pub readonly ending: Ending }
   // Nothing comes after a fall, and a trip is called a fall exactly when it has one.
@@ -214,8 +214,9 @@ pub fn follow(plan: Route, legs: Legs) -> Trip uses nothing {
         current = loops.pop() else panic("each `again` has its `repeat`")
         if current.rounds_left == 1 { continue }
 
-        // This is what ends a huge repeat that has no fall in it, even one that rests.
-        if vaulter.legs <= tiring or laps_left == 0 { return Trip { plantings, ending: :worn_out } }
+        // These end a huge repeat that has no fall in it. If both apply, the legs are the reason.
+        if vaulter.legs <= tiring { return Trip { plantings, ending: :worn_out } }
+        if laps_left == 0 { return Trip { plantings, ending: :lap_limit } }
         laps_left -= 1
         vaulter.legs -= tiring
         loops.push(Loop { ..current, rounds_left: current.rounds_left - 1 })

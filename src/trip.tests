@@ -124,25 +124,25 @@ test "a rest comes too late after a fall, or once the legs have given out" {
   expect trip_of("{over} rest 100 run 10 plant") == trip_of(over)
 }
 
-test "with rests, repeats go round again 100,000 times in all, and then the legs give out" {
+test "with rests, repeats go round again 100,000 times in all, and no more" {
   full = each(
     "repeat 100001 [ rest 2 ]",
     "repeat 11 [ repeat 9091 [ rest 2 ] ]",
     "figure a [ repeat 50001 [ rest 2 ] ] a a",
   )
   trip = trip_of("{full} repeat 2 [ run 9 plant ]")
-  expect trip.plantings.size == 1 and trip.ending == :worn_out
+  expect trip.plantings.size == 1 and trip.ending == :lap_limit
 }
 
 test "a huge repeat comes to an end, however it rests" {
   huge = "repeat 999999999999"
-  source = each(
-    "{huge} [ rest 2 ]",
-    "{huge} [ {huge} [ rest 100 ] ]",
-    "{huge} [ repeat 40 [ ] rest 100 ]",
-    "figure nap [ rest 100 ] {huge} [ nap ]",
+  (source, ending) = each(
+    ("{huge} [ rest 2 ]", Ending.lap_limit),
+    ("{huge} [ {huge} [ rest 100 ] ]", Ending.lap_limit),
+    ("{huge} [ repeat 40 [ ] rest 100 ]", Ending.lap_limit),
+    ("figure nap [ rest 100 ] {huge} [ nap ]", Ending.worn_out),
   )
-  expect trip_of(source).ending == :worn_out
+  expect trip_of(source).ending == ending
 }
 
 test "a trip makes 5,000 jumps however they're written, and ends at the next plant" {
@@ -317,7 +317,8 @@ fn Model.act(edit self, phrases: [Phrase]) {
         if round > 0 and @ending == :finished {
           @legs -= 2
           @laps += 1
-          if @legs <= 0 or @laps > 100_000 { @ending = :worn_out }
+          if @laps > 100_000 { @ending = :lap_limit }
+          if @legs <= 0 { @ending = :worn_out }
         }
 
         @act(body)
