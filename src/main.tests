@@ -17,6 +17,13 @@ test "a route comes from a file or from standard input" with scenarios {
   })
 }
 
+test "a pasted route may have any kind of space" with scenarios {
+  with_tool(() => {
+    expect run_command("", input: "run\u{a0}10\u{2003}plant\u{3000}climb\u{202f}72\n")
+      == run_command("in")
+  })
+}
+
 test "the cloth can be saved, but not over its route" with scenarios {
   with_tool(() => {
     expect run_command("in -o cloth.svg") == CommandResult { stderr: whisker }

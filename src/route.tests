@@ -18,6 +18,22 @@ test "a comment ends at a lone carriage return" {
   expect parse("# a whisker\rrun 14 plant climb 83\r").steps == [:run(14), :jump(83)]
 }
 
+// All that Unicode counts as white space, but for LF and CR.
+const spaces = "\t\u{b}\u{c} \u{85}\u{a0}\u{1680}\u{2000}\u{2001}\u{2002}\u{2003}\u{2004}\u{2005}"
+  + "\u{2006}\u{2007}\u{2008}\u{2009}\u{200a}\u{2028}\u{2029}\u{202f}\u{205f}\u{3000}"
+
+test "any white space separates words, and ends no line or comment" {
+  gap = each(spaces.char_list())
+  expect parse("{gap}run{gap}10{gap}{gap}plant{gap}#{gap}flip").steps == [:run(10), :jump(0)]
+  expect complaint("flip{gap}]") == "1: this ] closes no `repeat`"
+  expect complaint("{gap}\n{gap}") == "1: the route has no words"
+}
+
+test "an invisible character that isn't white space is part of its word" {
+  word = "run{each("\u{1f}", "\u{180e}", "\u{200b}", "\u{2060}", "\u{feff}")}10"
+  expect complaint(word).starts_with("1: the vaulter doesn't know `{word}`")
+}
+
 table LineEnd | text: Str {
   lf          | "\n"
   cr_lf       | "\r\n"
