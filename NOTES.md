@@ -24,7 +24,7 @@
 14. When a route ends early, its note gives the true reason.
 
 ## Other rules that a user would notice
-- A line, and so a comment, ends at LF, CR LF or CR.
+- A line, and so a comment, ends at LF, CR LF or CR, and at no other white space.
 - Runs add up, even with a turn between them. A walk, a rest, a jump or the end of a figure starts
   the count again, even if the figure is empty or the jump held back.
 - A fall ends the route, and the cloth shows all that was stamped until then. The exit code is 0.

@@ -25,8 +25,9 @@ Beware that thousands of close jumps make a file of hundreds of megabytes. 5,000
 260 MB, and printing a cloth takes about three times its size in memory.
 
 ## The words
-The vaulter starts out facing right, with legs of 100. `#` begins a comment. Input with no words,
-whether empty, blank or only comments, is a mistake on line 1, so nothing is printed or saved.
+The vaulter starts out facing right, with legs of 100. Any Unicode white space separates words, and
+`#` begins a comment. Input with no words, whether empty, blank or only comments, is a mistake on
+line 1, so nothing is printed or saved.
 
 | Word | What the vaulter does |
 |-|-|

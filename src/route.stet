@@ -1,4 +1,5 @@
 // Reads the words of a route.
+import unicode
 import ./vault
 
 const most_paces = 1000
@@ -51,7 +52,7 @@ fn split_words(source: Str) -> Deque<Word> {
   var words = Deque<Word>()
   for index, line in source.trim_prefix("\u{feff}").lines() {
     (code, _comment) = line.cut('#')
-    for spaced in code.words() {
+    for spaced in unicode.words(code) {
       var rest = spaced
       while not rest.is_empty() {
         // A bracket is a word of its own, even with no space beside it.
