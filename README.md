@@ -124,6 +124,7 @@ Proved, for every route that's accepted:
 - Each `repeat` has its `]`, and figures use only earlier ones.
 - Following the route comes to an end, and doesn't crash unless memory runs out.
 - No jump comes after a fall.
+- A trip has 5,000 jumps at most, and one that's stopped at that limit has just that many.
 - Each jump has the climb of some `plant` in the route, or for a dare, no more than that `plant` allows.
 - Only a rest makes the legs stronger, and no jump is made on stronger legs than the route started with.
 - The note is about the closest jump, or the first of them in a tie, and so about the fall if there is one.
@@ -141,11 +142,13 @@ Proved of one dare, rest or figure by itself:
 It's only tested that a route does each of those three where it's written, from the right start and
 with the right numbers, and does nothing else there.
 
+It's proved that the command writes no file until that file has passed the check against overwriting.
+Which files pass is only tested, and a file that changes after the check isn't checked again.
+
 The compiler also checks that following a route and printing its cloth use no clock or chance.
 
 The proofs don't cover the picture: where a mark is, what it looks like, that it reaches the SVG, or
-that drawing it can't crash. No test opens a cloth in a browser either, and a mark that's in the SVG
-may fail to show there, as REVIEWS.md describes.
+that drawing it can't crash. No test opens a cloth in a browser either.
 
 These are only tested:
 - **Reading a route,** including which routes are accepted, the count of uses, and the messages for
@@ -154,7 +157,8 @@ These are only tested:
   jump's legs, run, place, heading and side, and that a jump ends the same way wherever it's made.
   The model has dares, rests and nested figures too.
 - **Rests:** that one changes neither the cloth nor `--jumps` if it has no strength to give or speed
-  to lose, that one can come too late, and that the legs give out after just 100,000 times round.
+  to lose, and that one can come too late.
+- **The limits:** that a trip ends just where it would pass one, and that its note gives the true reason.
 - **A dared jump's cloth,** which is the same as that of its run and climb by hand.
 - **The fans:** that a safe jump has few ticks and a close one many, a spoke at each tick's angle,
   turned and flipped with the vaulter, the print on each side of each grade's edge and of a fall's
@@ -162,7 +166,8 @@ These are only tested:
   amount that a jump can have to spare.
 - **The finished cloth,** which is read back from its SVG: every shape of every jump, the width of
   a fall's mud, the note, the repeats and that their spokes don't cross, the colors and
-  their slips, the ripples and the crackle.
+  their slips, the ripples and the crackle. A long walk before the first jump moves nothing, and no
+  walk makes the SVG's numbers too large for a browser.
 - **The note's words and numbers,** including the angle of a stall, that its advice works, and
   `(dared …)` or `(missed …)` in `--jumps`.
-- **The command:** its output, its exit codes, and that it won't overwrite its route.
+- **The command:** its output, its exit codes, and which files it won't overwrite.

@@ -8,6 +8,13 @@ import ./route
 import ./trip
 import ./vault
 
+// The only file that's ever written is one that has passed the check against overwriting.
+claim before io.save_or_print(out, _) {
+  if out is some(path) { refuse_to_overwrite(path) returned _ }
+}
+
+claim never uses files except [files.read, io.save_or_print]
+
 // Sends a canal vaulter along the route in FILE, or on standard input, and prints the cloth as SVG.
 data Options {
   file: cli.FileOrDash?,
