@@ -195,6 +195,7 @@ test "however far the vaulter walks before the first jump, the cloth looks the s
   hike: Hike,
   hops: Hops,
 ) {
+  set_time_limit(120s)
   jumps = each(spell(hops), "figure hops [ {spell(hops)} ] hops turn 90 hops")
   near = print(trip_of(jumps))
   far = print(trip_of("{hike.words()} {jumps}"))

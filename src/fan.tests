@@ -167,7 +167,7 @@ fn every_crossing() -> List<vault.Jump> {
 }
 
 // A solid fan's crown sits on some of its spokes. As they shift, it can lose a bead and two petals
-// of four shapes each. That's an open question in NOTES.md.
+// of four shapes each. NOTES.md allows that.
 test "a closer fan has no fewer shapes than any safer one, but for a little of its crown" {
   var most = 0, grade = vault.Closeness.easy
   for jump in every_crossing() {
