@@ -153,6 +153,25 @@ test "input with no words doesn't wipe a saved cloth" with scenarios {
   })
 }
 
+test "the end of a piped route isn't overwritten" with scenarios {
+  with_tool(() => {
+    write_file("end.vault", "]\n")
+    refused = run_command("-o end.vault", input: "repeat 3 [ run 10 plant\n]\n")
+    expect refused.exit_code == 2 and refused.stderr.contains("won't overwrite")
+    expect refused.stdout == "" and read_file("end.vault") == "]\n"
+  })
+}
+
+test "a mistake is reported before a refusal to overwrite" with scenarios {
+  with_tool(() => {
+    write_file("kept.vault", "run 14 plant climb 83\n")
+    refused = run_command("-o kept.vault", input: "# a row\rrun 10 plant\r\nflip climb 5\n")
+    expect refused.exit_code == 1 and refused.stdout == ""
+    expect refused.stderr.starts_with("canal: line 3: there's no pole to climb")
+    expect read_file("kept.vault") == "run 14 plant climb 83\n"
+  })
+}
+
 test "weaker legs turn a whisker into a fall, which isn't an error" with scenarios {
   with_tool(() => {
     fall = run_command("in --legs 99 --jumps")
@@ -169,6 +188,46 @@ test "the command prints a trip's whole cloth, and its note" with scenarios {
   with_tool(() => {
     expect run_command("--legs {legs}", input: source)
       == CommandResult { stdout: cloth.print(made), stderr: note.summary(made) + "\n" }
+  })
+}
+
+test "however a trip ends, its whole cloth is saved and its note is given" with scenarios {
+  (legs, source, wanted) = each(
+    (
+      100,
+      "run 10 plant\nrun 10 plant climb 72\nflip run 10 plant climb 72\n",
+      "Dry after 3 jumps. Jump 2 crossed by a whisker, with 16 momentum to spare.",
+    ),
+    (
+      100,
+      "run 30 turn 90 run 30 plant climb 100\n",
+      "Dry after 1 jump. Jump 1 crossed with care, with 633 momentum to spare.",
+    ),
+    (
+      22,
+      "run 40 plant\n",
+      "Mud! Jump 1 stalled 11.9° short of upright, with 2933 of the 3000 momentum it needed. These legs were too weak for any jump.",
+    ),
+    (
+      40,
+      "run 5 plant\n",
+      "Dry after 1 jump. Jump 1 crossed by a whisker, with 0 momentum to spare.",
+    ),
+    (
+      100,
+      "figure fresh [ rest 20 run 10 plant climb 60 ]\nrepeat 11 [ turn 1 ]\nfresh run 10 plant climb 60\n",
+      "Mud! Jump 2 stalled 24.4° short of upright, with 8000 of the 8820 momentum it needed. Climb 51 would have crossed.",
+    ),
+    (
+      100,
+      "repeat 99952 [ rest 2 ]\nrepeat 51 [ turn 1 ]\nrun 10 plant\n",
+      "No jumps, so no marks. Then the legs gave out.",
+    ),
+  )
+  with_tool(() => {
+    expect run_command("-o cloth.svg --legs {legs}", input: source)
+      == CommandResult { stderr: "{wanted}\n" }
+    expect read_file("cloth.svg") == cloth.print(trip.follow(route.parse(source), legs))
   })
 }
 
