@@ -8,7 +8,7 @@ fn trip_of(source: Str) -> Trip { trip.follow(route.parse(source), 100) }
 
 test "a jump always prints, with its note on the selvedge" (jump: vault.Jump) {
   run_up: route.Step = if jump.run_up == 0 { :walk(1) } else { :run(jump.run_up) }
-  made = trip.follow(route.Route { steps: [run_up, :jump(jump.climb)] }, jump.legs)
+  made = trip.follow(route.Route { steps: [run_up, :plant(jump.climb, none)] }, jump.legs)
   svg = print(made)
   expect svg.contains(">{note.summary(made)}</text>")
   expect svg.ends_with("</svg>\n")

@@ -110,7 +110,7 @@ test "a fall's note has its true numbers, and advice that works" (jump: Jump) {
   momentum = jump.legs * 150 * jump.run_up / (jump.run_up + 5)
   needed = 3000 + 97 * jump.climb
   run_up: route.Step = if jump.run_up == 0 { :walk(1) } else { :run(jump.run_up) }
-  words = summary(trip.follow(route.Route { steps: [run_up, :jump(jump.climb)] }, jump.legs))
+  words = summary(trip.follow(route.Route { steps: [run_up, :plant(jump.climb, none)] }, jump.legs))
   expect words.starts_with("Mud! Jump 1 stalled ") == (momentum < needed)
   if momentum >= needed { return }
 

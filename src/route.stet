@@ -22,9 +22,8 @@ pub type Step =
   | run(Paces)
   | walk(SignedPaces)
   | rest(Strength)
-  | jump(vault.Climb)  // `plant`, along with any `climb` that follows it
-  | dare(highest: vault.Climb, grade: vault.Closeness)  // the same, ending in `dare`
-  | turn(Degrees)  // to the right
+  | plant(climb: vault.Climb, dared: vault.Closeness?)  // A dare may choose a lower climb.
+  | turn(Degrees)                                       // to the right
   | flip
   | repeat(Rounds)
   | again
@@ -108,8 +107,8 @@ fn read_dare(edit words: Deque<Word>) -> vault.Closeness? {
 
 fn read_plant(edit words: Deque<Word>) -> Step {
   climb = read_climb(edit words)
-  grade = read_dare(edit words) else return :jump(climb else 0)
-  :dare(climb else vault.highest_climb, grade)
+  grade = read_dare(edit words) else return :plant(climb else 0, none)
+  :plant(climb else vault.highest_climb, grade)
 }
 
 fn read_step(edit words: Deque<Word>, verb: Word, names: Names) -> Step {

@@ -4,18 +4,26 @@ fn complaint(source: Str) -> Text {
 }
 
 test "every word is read" {
-  expect parse("run 8 plant climb 30 turn -90 walk -2 flip repeat 3 [ plant ]").steps
-    == [:run(8), :jump(30), :turn(270), :walk(-2), :flip, :repeat(3), :jump(0), :again]
+  expect parse("run 8 plant climb 30 turn -90 walk -2 flip repeat 3 [ plant ]").steps == [
+    :run(8),
+    :plant(30, none),
+    :turn(270),
+    :walk(-2),
+    :flip,
+    :repeat(3),
+    :plant(0, none),
+    :again,
+  ]
 }
 
 test "comments, line ends and tight brackets don't matter" {
   expect parse("\u{feff}repeat 2[plant # één ]\r\n\tclimb 4]").steps
-    == [:repeat(2), :jump(4), :again]
+    == [:repeat(2), :plant(4, none), :again]
   expect parse("# nothing\nflip").steps == [:flip]
 }
 
 test "a comment ends at a lone carriage return" {
-  expect parse("# a whisker\rrun 14 plant climb 83\r").steps == [:run(14), :jump(83)]
+  expect parse("# a whisker\rrun 14 plant climb 83\r").steps == [:run(14), :plant(83, none)]
 }
 
 // All that Unicode counts as white space, but for LF and CR.
@@ -24,7 +32,7 @@ const spaces = "\t\u{b}\u{c} \u{85}\u{a0}\u{1680}\u{2000}\u{2001}\u{2002}\u{2003
 
 test "any white space separates words, and ends no line or comment" {
   gap = each(spaces.char_list())
-  expect parse("{gap}run{gap}10{gap}{gap}plant{gap}#{gap}flip").steps == [:run(10), :jump(0)]
+  expect parse("{gap}run{gap}10{gap}{gap}plant{gap}#{gap}flip").steps == [:run(10), :plant(0, none)]
   expect complaint("flip{gap}]") == "1: this ] closes no `repeat`"
   expect complaint("{gap}\n{gap}") == "1: the route has no words"
 }
@@ -69,7 +77,7 @@ test "a route needs a word, but no jump" (has_byte_order_mark: Bool, fillers: Li
 
 test "numbers are accepted up to their limits, and no further" {
   expect parse("run 1 run 1000 walk -1000 plant climb 100 turn 725").steps
-    == [:run(1), :run(1000), :walk(-1000), :jump(100), :turn(5)]
+    == [:run(1), :run(1000), :walk(-1000), :plant(100, none), :turn(5)]
   source = each(
     "run 0",
     "run 1001",
@@ -105,9 +113,9 @@ test "a rest needs a whole number from 1 to 100" {
 
 test "a dare may climb as high as its `climb`, or to 100 if it has none" {
   expect parse("plant dare spokes plant climb 0 dare buds plant\nclimb 7 # hm\ndare\nflower").steps
-    == [:dare(100, :easy), :dare(0, :brisk), :dare(7, :close)]
+    == [:plant(100, :easy), :plant(0, :brisk), :plant(7, :close)]
   expect parse("plant dare crown plant dare whisker").steps
-    == [:dare(100, :narrow), :dare(100, :whisker)]
+    == [:plant(100, :narrow), :plant(100, :whisker)]
 }
 
 test "a dare needs a print, and goes right after its plant" {
@@ -124,7 +132,7 @@ test "a figure names some words, which may use earlier figures" {
   expect parse("flip figure a[] figure flower [ a repeat 2 [ plant dare flower ] ] flower a")
     == Route {
       steps: [:flip, :use(1), :use(0)],
-      figures: [[], [:use(0), :repeat(2), :dare(100, :close), :again]],
+      figures: [[], [:use(0), :repeat(2), :plant(100, :close), :again]],
     }
 }
 

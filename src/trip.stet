@@ -61,22 +61,19 @@ fn Vaulter.rest(edit self, strength: route.Strength, starting_legs: Legs) {
   @run_up = 0
 }
 
-fn Vaulter.jump(edit self, climb: vault.Climb) -> Planting {
-  jump = Jump { legs: @legs, run_up: @run_up, climb }
+// A dare that holds back only loses speed. The paces were still run, so the pole goes in at the
+// same place.
+fn Vaulter.plant(edit self, climb: vault.Climb, dared: Closeness?) -> Planting {
+  claim if dared is some(grade) {
+    result.jump == dare.choose(Jump { legs: old @legs, run_up: old @run_up, climb }, grade)
+  }
+
+  utmost = Jump { legs: @legs, run_up: @run_up, climb }
+  jump = if dared is some(grade) { dare.choose(utmost, grade) } else { utmost }
   foot = @position.toward(F64(@heading), F64(vault.grip))
   @advance(F64(jump.distance()))
   @run_up = 0
-  Planting { jump, foot, heading: @heading, is_flipped: @is_flipped }
-}
-
-// Holding back only costs speed. The paces were still run, so the pole goes in at the same place.
-fn Vaulter.dare(edit self, highest: vault.Climb, grade: Closeness) -> Planting {
-  claim result.jump
-    == dare.choose(Jump { legs: old @legs, run_up: old @run_up, climb: highest }, grade)
-
-  chosen = dare.choose(Jump { legs: @legs, run_up: @run_up, climb: highest }, grade)
-  @run_up = chosen.run_up
-  Planting { ..@jump(chosen.climb), dared: grade }
+  Planting { jump, foot, heading: @heading, is_flipped: @is_flipped, dared }
 }
 
 // Ends a figure that began at `start`. It never gives back strength, even if it has a rest in it.
@@ -97,11 +94,9 @@ data Use { start: Vaulter, part: Size, at: Size, loops: List<Loop> }
 
 // Whether the step is a `plant` with the planting's dare, and with its climb or room for it.
 spec fn asks_for(step: Step, planting: Planting) -> Bool {
-  match step {
-    :jump(climb) => planting.dared is none and planting.jump.climb == climb
-    :dare(highest, grade) => planting.dared == grade and planting.jump.climb <= highest
-    else => false
-  }
+  :plant(climb, dared) = step else return false
+  planting.dared == dared
+    and if dared is none { planting.jump.climb == climb } else { planting.jump.climb <= climb }
 }
 
 spec fn never_rests(plan: Route) -> Bool {
@@ -197,12 +192,12 @@ pub fn follow(plan: Route, legs: Legs) -> Trip uses nothing {
       }
       :turn(degrees) => vaulter.heading = (vaulter.heading + degrees) % 360
       :flip => vaulter.is_flipped = not vaulter.is_flipped
-      :jump(_) | :dare(_, _) if plantings.size == most_jumps => return Trip {
-        plantings,
-        ending: :jump_limit,
+      :plant(climb, dared) => {
+        if plantings.size == most_jumps { return Trip { plantings, ending: :jump_limit } }
+        planting = vaulter.plant(climb, dared)
+        plantings.push(planting)
+        if not planting.jump.crosses() { return Trip { plantings, ending: :fell } }
       }
-      :jump(climb) => plantings.push(vaulter.jump(climb))
-      :dare(highest, grade) => plantings.push(vaulter.dare(highest, grade))
       :use(figure) => {
         under_way.push(Use { start: vaulter, part, at, loops })
         part = figure
@@ -222,10 +217,6 @@ pub fn follow(plan: Route, legs: Legs) -> Trip uses nothing {
         loops.push(Loop { ..current, rounds_left: current.rounds_left - 1 })
         at = current.body
       }
-    }
-
-    if plantings.last() is some(last) and not last.jump.crosses() {
-      return Trip { plantings, ending: :fell }
     }
   }
 

@@ -59,7 +59,13 @@ test "the same jump with the same strength ends the same way anywhere" (
   degrees: Degrees,
 ) {
   if jump.run_up == 0 { return }
-  steps: List<Step> = [:walk(-7), :turn(degrees), :flip, :run(jump.run_up), :jump(jump.climb)]
+  steps: List<Step> = [
+    :walk(-7),
+    :turn(degrees),
+    :flip,
+    :run(jump.run_up),
+    :plant(jump.climb, none),
+  ]
   trip = follow(Route { steps }, jump.legs)
   expect trip.plantings.map(planting => planting.jump) == [jump]
   expect trip.ending == follow(Route { steps: steps[3..] }, jump.legs).ending
