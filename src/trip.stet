@@ -89,8 +89,11 @@ fn Vaulter.come_back(edit self, start: Vaulter) {
 // A repeat that's under way.
 data Loop { body: Size, rounds_left: route.Rounds }
 
+// A place in the route: the next step of one of its parts, and that part's open repeats.
+data Place { part: Size, at: Size = 0, loops: List<Loop> = [] }
+
 // A figure that's under way: how the vaulter stood as it began, and where to go on from afterward.
-data Use { start: Vaulter, part: Size, at: Size, loops: List<Loop> }
+data Use { start: Vaulter, after: Place }
 
 // Whether the step is a `plant` with the planting's dare, and with its climb or room for it.
 spec fn asks_for(step: Step, planting: Planting) -> Bool {
@@ -105,13 +108,13 @@ spec fn never_rests(plan: Route) -> Bool {
   }
 }
 
-// Whether `loops` are the repeats that are open at this point of the route.
-spec fn is_place(plan: Route, part: Size, at: Size, loops: [Loop]) -> Bool {
-  steps = plan.part(part)
-  part <= plan.figures.size
-    and at <= steps.size
-    and loops.size == route.depth(steps[..at])
-    and every outer, open in loops {
+// Whether the place is in the route, and its loops are the repeats that are open there.
+spec fn Place.is_in(self, plan: Route) -> Bool {
+  steps = plan.part(@part)
+  @part <= plan.figures.size
+    and @at <= steps.size
+    and @loops.size == route.depth(steps[..@at])
+    and every outer, open in @loops {
       open.body <= steps.size and route.depth(steps[..open.body]) == outer + 1
     }
 }
@@ -145,18 +148,21 @@ pub fn follow(plan: Route, legs: Legs) -> Trip uses nothing {
     any part in 0..=plan.figures.size { plan.part(part).any(step => asks_for(step, planting)) }
   }
 
-  var vaulter = Vaulter { legs }, plantings = List<Planting>(), loops = List<Loop>(), at: Size = 0
-  var part: Size = plan.figures.size, under_way = List<Use>(), laps_left: Size = most_laps
+  var vaulter = Vaulter { legs }, plantings = List<Planting>()
+  var place = Place { part: plan.figures.size }
+  var under_way = List<Use>()
+  var laps_left: Size = most_laps
 
   // The legs as the last step began, plus the strength of its rest if it was one.
   spec var most_legs: Int = legs
   loop {
     decreases (
       laps_left,
-      steps_left(plan, part, at) + under_way.sum(open => steps_left(plan, open.part, open.at)),
+      steps_left(plan, place.part, place.at)
+        + under_way.sum(open => steps_left(plan, open.after.part, open.after.at)),
     )
-    invariant is_place(plan, part, at, loops)
-    invariant every open in under_way { is_place(plan, open.part, open.at, open.loops) }
+    invariant place.is_in(plan)
+    invariant every open in under_way { open.after.is_in(plan) }
     invariant vaulter.legs <= legs
     invariant every planting in plantings { planting.jump.crosses() and planting.jump.legs <= legs }
     invariant if never_rests(plan) {
@@ -171,18 +177,16 @@ pub fn follow(plan: Route, legs: Legs) -> Trip uses nothing {
     invariant vaulter.legs <= most_legs
 
     spec most_legs = vaulter.legs
-    steps = plan.part(part)
-    if at == steps.size {
+    steps = plan.part(place.part)
+    if place.at == steps.size {
       done = under_way.pop() else break
       vaulter.come_back(done.start)
-      part = done.part
-      at = done.at
-      loops = done.loops
+      place = done.after
       continue
     }
 
-    step = steps[at]
-    at += 1
+    step = steps[place.at]
+    place.at += 1
     match step {
       :run(paces) => vaulter.run(paces)
       :walk(paces) => vaulter.walk(paces)
@@ -199,14 +203,12 @@ pub fn follow(plan: Route, legs: Legs) -> Trip uses nothing {
         if not planting.jump.crosses() { return Trip { plantings, ending: :fell } }
       }
       :use(figure) => {
-        under_way.push(Use { start: vaulter, part, at, loops })
-        part = figure
-        at = 0
-        loops = []
+        under_way.push(Use { start: vaulter, after: place })
+        place = Place { part: figure }
       }
-      :repeat(rounds) => loops.push(Loop { body: at, rounds_left: rounds })
+      :repeat(rounds) => place.loops.push(Loop { body: place.at, rounds_left: rounds })
       :again => {
-        current = loops.pop() else panic("each `again` has its `repeat`")
+        current = place.loops.pop() else panic("each `again` has its `repeat`")
         if current.rounds_left == 1 { continue }
 
         // These end a huge repeat that has no fall in it. If both apply, the legs are the reason.
@@ -214,8 +216,8 @@ pub fn follow(plan: Route, legs: Legs) -> Trip uses nothing {
         if laps_left == 0 { return Trip { plantings, ending: :lap_limit } }
         laps_left -= 1
         vaulter.legs -= tiring
-        loops.push(Loop { ..current, rounds_left: current.rounds_left - 1 })
-        at = current.body
+        place.loops.push(Loop { ..current, rounds_left: current.rounds_left - 1 })
+        place.at = current.body
       }
     }
   }
