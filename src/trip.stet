@@ -92,8 +92,76 @@ data Loop { body: Size, rounds_left: route.Rounds }
 // A place in the route: the next step of one of its parts, and that part's open repeats.
 data Place { part: Size, at: Size = 0, loops: List<Loop> = [] }
 
+fn Place.next_step(self, plan: Route) -> Step? { plan.part(@part).get(@at) }
+
 // A figure that's under way: how the vaulter stood as it began, and where to go on from afterward.
 data Use { start: Vaulter, after: Place }
+
+// A trip that's under way. A method that can end the trip returns its ending if it does.
+data Progress {
+  vaulter: Vaulter,
+  place: Place,
+  open_uses: List<Use> = [],
+  plantings: List<Planting> = [],
+  laps_left: Size = most_laps,
+}
+
+fn Progress.plant(edit self, climb: vault.Climb, dared: Closeness?) -> Ending? {
+  if @plantings.size == most_jumps { return :jump_limit }
+  planting = @vaulter.plant(climb, dared)
+  @plantings.push(planting)
+  if planting.jump.crosses() { none } else { :fell }
+}
+
+fn Progress.end_round(edit self) -> Ending? {
+  current = @place.loops.pop() else panic("each `again` has its `repeat`")
+  if current.rounds_left == 1 { return none }
+
+  // These end a huge repeat that has no fall in it. If both apply, the legs are the reason.
+  if @vaulter.legs <= tiring { return :worn_out }
+  if @laps_left == 0 { return :lap_limit }
+  @laps_left -= 1
+  @vaulter.legs -= tiring
+  @place.loops.push(Loop { ..current, rounds_left: current.rounds_left - 1 })
+  @place.at = current.body
+  none
+}
+
+fn Progress.begin_figure(edit self, figure: Size) {
+  after = replace(edit @place, Place { part: figure })
+  @open_uses.push(Use { start: @vaulter, after })
+}
+
+// Comes back from a figure, or finishes the route if none is under way.
+fn Progress.end_part(edit self) -> Ending? {
+  done = @open_uses.pop() else return :finished
+  @vaulter.come_back(done.start)
+  @place = done.after
+  none
+}
+
+fn Progress.take_step(edit self, plan: Route, starting_legs: Legs) -> Ending? {
+  // Even in a route with rests, no other step adds strength. README.md relies on this claim.
+  claim @vaulter.legs
+    <= old @vaulter.legs
+      + if (old @place).next_step(plan) is some(:rest(strength)) { strength } else { 0 }
+
+  step = @place.next_step(plan) else return @end_part()
+  @place.at += 1
+  match step {
+    :run(paces) => @vaulter.run(paces)
+    :walk(paces) => @vaulter.walk(paces)
+    :rest(strength) => @vaulter.rest(strength, starting_legs)
+    :turn(degrees) => @vaulter.heading = (@vaulter.heading + degrees) % 360
+    :flip => @vaulter.is_flipped = not @vaulter.is_flipped
+    :plant(climb, dared) => return @plant(climb, dared)
+    :use(figure) => @begin_figure(figure)
+    :repeat(rounds) => @place.loops.push(Loop { body: @place.at, rounds_left: rounds })
+    :again => return @end_round()
+  }
+
+  none
+}
 
 // Whether the step is a `plant` with the planting's dare, and with its climb or room for it.
 spec fn asks_for(step: Step, planting: Planting) -> Bool {
@@ -148,79 +216,29 @@ pub fn follow(plan: Route, legs: Legs) -> Trip uses nothing {
     any part in 0..=plan.figures.size { plan.part(part).any(step => asks_for(step, planting)) }
   }
 
-  var vaulter = Vaulter { legs }, plantings = List<Planting>()
-  var place = Place { part: plan.figures.size }
-  var under_way = List<Use>()
-  var laps_left: Size = most_laps
-
-  // The legs as the last step began, plus the strength of its rest if it was one.
-  spec var most_legs: Int = legs
+  var now = Progress { vaulter: Vaulter { legs }, place: Place { part: plan.figures.size } }
   loop {
     decreases (
-      laps_left,
-      steps_left(plan, place.part, place.at)
-        + under_way.sum(open => steps_left(plan, open.after.part, open.after.at)),
+      now.laps_left,
+      steps_left(plan, now.place.part, now.place.at)
+        + now.open_uses.sum(open => steps_left(plan, open.after.part, open.after.at)),
     )
-    invariant place.is_in(plan)
-    invariant every open in under_way { open.after.is_in(plan) }
-    invariant vaulter.legs <= legs
-    invariant every planting in plantings { planting.jump.crosses() and planting.jump.legs <= legs }
+    invariant now.place.is_in(plan)
+    invariant every open in now.open_uses { open.after.is_in(plan) }
+    invariant now.vaulter.legs <= legs
+    invariant every made in now.plantings { made.jump.crosses() and made.jump.legs <= legs }
     invariant if never_rests(plan) {
-      every planting in plantings { planting.jump.legs >= vaulter.legs }
+      every made in now.plantings { made.jump.legs >= now.vaulter.legs }
     }
 
     invariant if never_rests(plan) {
-      every next in 1..plantings.size { plantings[next - 1].jump.legs >= plantings[next].jump.legs }
+      every next in 1..now.plantings.size {
+        now.plantings[next - 1].jump.legs >= now.plantings[next].jump.legs
+      }
     }
 
-    // Even in a route with rests, no other step adds strength. README.md relies on this line.
-    invariant vaulter.legs <= most_legs
-
-    spec most_legs = vaulter.legs
-    steps = plan.part(place.part)
-    if place.at == steps.size {
-      done = under_way.pop() else break
-      vaulter.come_back(done.start)
-      place = done.after
-      continue
-    }
-
-    step = steps[place.at]
-    place.at += 1
-    match step {
-      :run(paces) => vaulter.run(paces)
-      :walk(paces) => vaulter.walk(paces)
-      :rest(strength) => {
-        vaulter.rest(strength, starting_legs: legs)
-        spec most_legs += strength
-      }
-      :turn(degrees) => vaulter.heading = (vaulter.heading + degrees) % 360
-      :flip => vaulter.is_flipped = not vaulter.is_flipped
-      :plant(climb, dared) => {
-        if plantings.size == most_jumps { return Trip { plantings, ending: :jump_limit } }
-        planting = vaulter.plant(climb, dared)
-        plantings.push(planting)
-        if not planting.jump.crosses() { return Trip { plantings, ending: :fell } }
-      }
-      :use(figure) => {
-        under_way.push(Use { start: vaulter, after: place })
-        place = Place { part: figure }
-      }
-      :repeat(rounds) => place.loops.push(Loop { body: place.at, rounds_left: rounds })
-      :again => {
-        current = place.loops.pop() else panic("each `again` has its `repeat`")
-        if current.rounds_left == 1 { continue }
-
-        // These end a huge repeat that has no fall in it. If both apply, the legs are the reason.
-        if vaulter.legs <= tiring { return Trip { plantings, ending: :worn_out } }
-        if laps_left == 0 { return Trip { plantings, ending: :lap_limit } }
-        laps_left -= 1
-        vaulter.legs -= tiring
-        place.loops.push(Loop { ..current, rounds_left: current.rounds_left - 1 })
-        place.at = current.body
-      }
+    if now.take_step(plan, starting_legs: legs) is some(ending) {
+      return Trip { plantings: now.plantings, ending }
     }
   }
-
-  Trip { plantings, ending: :finished }
 }
