@@ -47,9 +47,20 @@ fn Word.mistake(self, message: Str) -> Mistake { Mistake { line: @line, message 
 
 fn Word.unclosed(self) -> Mistake { @mistake("this `{@text}` has no closing ]") }
 
+// `Str.lines` ends a line only at LF or CR LF, and a comment mustn't run on past a lone CR.
+fn split_lines(source: Str) -> List<Str> {
+  var lines = List<Str>()
+  for stretch in source.lines() {
+    for line in stretch.split('\r') { lines.push(line) }
+  }
+
+  lines
+}
+
+// Leaves out all that isn't a word: a byte order mark, line ends, comments and white space.
 fn split_words(source: Str) -> Deque<Word> {
   var words = Deque<Word>()
-  for index, line in source.trim_prefix("\u{feff}").lines() {
+  for index, line in split_lines(source.trim_prefix("\u{feff}")) {
     (code, _comment) = line.cut('#')
     for spaced in unicode.words(code) {
       var rest = spaced
@@ -63,6 +74,11 @@ fn split_words(source: Str) -> Deque<Word> {
   }
 
   words
+}
+
+// Takes the next word, but only if it's `text`.
+fn read_if(edit words: Deque<Word>, text: Str) -> Word? {
+  if words.first()?.text == text { words.pop_front() } else { none }
 }
 
 // Reads the number that follows `verb`. `wanted` describes it, for the message if it's wrong.
@@ -86,16 +102,14 @@ fn read_paces(edit words: Deque<Word>, verb: Word, low: Int) -> Int {
 
 // Reads the `climb` that may follow a `plant`.
 fn read_climb(edit words: Deque<Word>) -> vault.Climb? {
-  if words.first()?.text != "climb" { return none }
-  verb = words.pop_front() else panic("the climb was just seen")
+  verb = try read_if(edit words, "climb")
   wanted = "a whole number of hands from 0 to {vault.highest_climb}"
   read_number(edit words, verb, wanted, 0, vault.highest_climb)
 }
 
 // Reads the `dare` that may follow a `plant` and its `climb`.
 fn read_dare(edit words: Deque<Word>) -> vault.Closeness? {
-  if words.first()?.text != "dare" { return none }
-  verb = words.pop_front() else panic("the dare was just seen")
+  verb = try read_if(edit words, "dare")
   wanted = "`dare` needs a print (spokes, buds, flower, crown or whisker)"
   word = words.pop_front() else fail verb.mistake(wanted)
   if vault.Closeness.all.first_where(known => known.print == word.text) is some(grade) {
@@ -229,9 +243,7 @@ fn uses_in(step: Step, uses_of: [Int]) -> Int {
 pub fn parse(source: Str) -> Route {
   claim if succeeds { result.is_sound() }
 
-  // `lines` ends a line only at LF, and a comment mustn't run on past a lone CR.
-  text = source.replace("\r\n", "\n").replace("\r", "\n")
-  var words = split_words(text)
+  var words = split_words(source)
   if words.is_empty() { fail Mistake { line: 1, message: "the route has no words" } }
 
   var draft = Draft {}, figures = List<List<Step>>(), names = Names()

@@ -26,6 +26,11 @@ test "a comment ends at a lone carriage return" {
   expect parse("# a whisker\rrun 14 plant climb 83\r").steps == [:run(14), :plant(83, none)]
 }
 
+test "line ends of different kinds are each counted, even side by side" {
+  ends = each("\r\r\n", "\n\r", "\r\r", "\r\n\r", "\r\n\n")
+  expect complaint("{ends}]") == "3: this ] closes no `repeat`"
+}
+
 // All that Unicode counts as white space, but for LF and CR.
 const spaces = "\t\u{b}\u{c} \u{85}\u{a0}\u{1680}\u{2000}\u{2001}\u{2002}\u{2003}\u{2004}\u{2005}"
   + "\u{2006}\u{2007}\u{2008}\u{2009}\u{200a}\u{2028}\u{2029}\u{202f}\u{205f}\u{3000}"
