@@ -36,8 +36,11 @@ pub fn Route.part(self, number: Size) -> [Step] {
   if number < @figures.size { @figures[number] } else { @steps }
 }
 
-// The figures that are defined so far.
-type Names = Map<Text, Size>
+// `uses` is how many uses one use of it comes to when it's written out in full.
+data Figure { steps: List<Step>, uses: Int }
+
+// The figures that are defined so far, by name. A figure's number is its position.
+type Figures = Map<Text, Figure>
 
 pub data Mistake { line: Int, message: Text }
 
@@ -125,7 +128,7 @@ fn read_plant(edit words: Deque<Word>) -> Step {
   :plant(climb else vault.highest_climb, grade)
 }
 
-fn read_step(edit words: Deque<Word>, verb: Word, names: Names) -> Step {
+fn read_step(edit words: Deque<Word>, verb: Word, figures: Figures) -> Step {
   match verb.text {
     "run" => :run(read_paces(edit words, verb, 1))
     "walk" => :walk(read_paces(edit words, verb, -most_paces))
@@ -156,10 +159,10 @@ fn read_step(edit words: Deque<Word>, verb: Word, names: Names) -> Step {
     "]" => :again
     "figure" => fail verb.mistake("a `figure` is defined outside all brackets")
     else => {
-      figure = names.get(verb.text) else fail verb.mistake(
+      number = figures.position(verb.text) else fail verb.mistake(
         "the vaulter doesn't know `{verb.text}`, only {vocabulary.join(", ")} and the figures defined so far"
       )
-      :use(figure)
+      :use(number)
     }
   }
 }
@@ -203,7 +206,7 @@ fn Draft.add(edit self, verb: Word, step: Step) {
 }
 
 // Reads the name and the [ that follow `figure`.
-fn read_name(edit words: Deque<Word>, verb: Word, names: Names) -> Text {
+fn read_name(edit words: Deque<Word>, verb: Word, figures: Figures) -> Text {
   wanted = "`figure` needs a name of letters from a to z"
   word = words.pop_front() else fail verb.mistake(wanted)
   name = word.text
@@ -212,32 +215,41 @@ fn read_name(edit words: Deque<Word>, verb: Word, names: Names) -> Text {
     fail word.mistake("`{name}` is a word of the language, so it can't name a figure")
   }
 
-  if names.has(name) { fail word.mistake("there's already a figure named `{name}`") }
+  if figures.has(name) { fail word.mistake("there's already a figure named `{name}`") }
   if words.pop_front()?.text != "[" { fail verb.mistake("`figure {name}` needs its words in [ ]") }
   name
 }
 
 // Reads a figure's words, and its closing ].
-fn read_figure(edit words: Deque<Word>, opener: Word, name: Str, names: Names) -> List<Step> {
-  proved require every _, number in names { number < names.size }
-  claim if succeeds { is_paired(result) and uses_only(result, names.size) }
+fn read_figure(edit words: Deque<Word>, opener: Word, name: Str, figures: Figures) -> List<Step> {
+  claim if succeeds { is_paired(result) and uses_only(result, figures.size) }
 
   var draft = Draft {}
   while words.pop_front() is some(verb) {
-    invariant uses_only(draft.steps, names.size)
+    invariant uses_only(draft.steps, figures.size)
 
     if verb.text == "]" and draft.open_repeats.is_empty() { return draft.steps }
     if verb.text == name { fail verb.mistake("the figure `{name}` can't use itself") }
-    draft.add(verb, read_step(edit words, verb, names))
+    draft.add(verb, read_step(edit words, verb, figures))
   }
 
   innermost = draft.open_repeats.last() else opener
   fail innermost.unclosed()
 }
 
-// How many uses a step comes to when it's written out in full, given that of each figure.
-fn uses_in(step: Step, uses_of: [Int]) -> Int {
-  if step is :use(figure) { uses_of[figure] } else { 0 }
+// How many uses a step comes to when it's written out in full.
+fn uses_in(step: Step, figures: Figures) -> Int {
+  if step is :use(number) { figures.value_at(number).uses } else { 0 }
+}
+
+// Reads all that follows `figure`, and adds it to the others.
+fn define_figure(edit words: Deque<Word>, verb: Word, edit figures: Figures) {
+  name = read_name(edit words, verb, figures)
+  steps = read_figure(edit words, verb, name, figures)
+
+  // A count can double with each figure, so it stops once it's too many for any route.
+  uses = min(1 + steps.sum(step => uses_in(step, figures)), most_uses + 1)
+  figures[name] = Figure { steps, uses }
 }
 
 pub fn parse(source: Str) -> Route {
@@ -246,33 +258,29 @@ pub fn parse(source: Str) -> Route {
   var words = split_words(source)
   if words.is_empty() { fail Mistake { line: 1, message: "the route has no words" } }
 
-  var draft = Draft {}, figures = List<List<Step>>(), names = Names()
-  var uses = 0, uses_of = List<Int>()
+  var draft = Draft {}, figures = Figures(), uses = 0
   while words.pop_front() is some(verb) {
-    invariant names.size == figures.size and every _, number in names { number < names.size }
-    invariant every number, body in figures { is_paired(body) and uses_only(body, number) }
+    invariant every number, figure in figures.values() {
+      is_paired(figure.steps) and uses_only(figure.steps, number)
+    }
+
     invariant uses_only(draft.steps, figures.size)
 
     if verb.text == "figure" and draft.open_repeats.is_empty() {
-      name = read_name(edit words, verb, names)
-      steps = read_figure(edit words, verb, name, names)
-      names[name] = figures.size
+      define_figure(edit words, verb, edit figures)
+      continue
+    }
 
-      // A count can double with each figure, so it stops once it's too many for any route.
-      uses_of.push(min(1 + steps.sum(step => uses_in(step, uses_of)), most_uses + 1))
-      figures.push(steps)
-    } else {
-      step = read_step(edit words, verb, names)
-      draft.add(verb, step)
-      uses += uses_in(step, uses_of)
-      if uses > most_uses {
-        fail verb.mistake(
-          "this `{verb.text}` takes the route over {most_uses} uses of figures, counting those inside them"
-        )
-      }
+    step = read_step(edit words, verb, figures)
+    draft.add(verb, step)
+    uses += uses_in(step, figures)
+    if uses > most_uses {
+      fail verb.mistake(
+        "this `{verb.text}` takes the route over {most_uses} uses of figures, counting those inside them"
+      )
     }
   }
 
   if draft.open_repeats.last() is some(verb) { fail verb.unclosed() }
-  Route { steps: draft.steps, figures }
+  Route { steps: draft.steps, figures: figures.map((_, figure) => figure.steps) }
 }
