@@ -211,12 +211,12 @@ pub fn draw(planting: Planting, least_blot: F64 = 0.0) -> List<Layer> {
   ribs = ribs_at(jump.stamps().map(angle => degrees(angle)))
   var fan = Fan { planting, ribs }
   match vault.closeness(jump.spare()) {
-    _ if not jump.crosses() => fan.draw_fall(ribs)
-    :easy => fan.draw_bare(ribs)
-    :brisk => fan.draw_budding(ribs)
-    :close => fan.draw_flowering(ribs)
-    :narrow => fan.draw_solid(ribs)
-    :whisker => {
+    none => fan.draw_fall(ribs)
+    some(:easy) => fan.draw_bare(ribs)
+    some(:brisk) => fan.draw_budding(ribs)
+    some(:close) => fan.draw_flowering(ribs)
+    some(:narrow) => fan.draw_solid(ribs)
+    some(:whisker) => {
       fan.draw_plumes(ribs)
       fan.draw_solid(ribs)
     }

@@ -135,10 +135,8 @@ test "each grade of closeness has more ornament than any safer one" {
   for legs in 1..=100 {
     for climb in 0..=30 {
       jump = vault.Jump { legs, run_up: 11, climb }
-      if not jump.crosses() { continue }
-      counts.push(
-        (vault.closeness(jump.spare()), draw(planted(jump)).sum(layer => layer.shapes.size))
-      )
+      grade = vault.closeness(jump.spare()) else continue
+      counts.push((grade, draw(planted(jump)).sum(layer => layer.shapes.size)))
     }
   }
 
@@ -169,7 +167,7 @@ fn every_crossing() -> List<vault.Jump> {
 // A solid fan's crown sits on some of its spokes. As they shift, it can lose a bead and two petals
 // of four shapes each. NOTES.md allows that.
 test "a closer fan has no fewer shapes than any safer one, but for a little of its crown" {
-  var most = 0, grade = vault.Closeness.easy
+  var most = 0, grade: vault.Closeness? = :easy
   for jump in every_crossing() {
     shapes = draw(planted(jump)).sum(layer => layer.shapes.size)
     if vault.closeness(jump.spare()) != grade { expect shapes > most }

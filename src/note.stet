@@ -5,8 +5,8 @@ import ./vault { Jump }
 fn degrees(hundredths: Int) -> Text { (F64(hundredths) / 100.0).to_fixed(1) + "°" }
 
 fn outcome(jump: Jump) -> Text {
-  if jump.crosses() {
-    return "crossed {vault.closeness(jump.spare()).phrase}, with {jump.spare()} momentum to spare"
+  if vault.closeness(jump.spare()) is some(grade) {
+    return "crossed {grade.phrase}, with {jump.spare()} momentum to spare"
   }
 
   "stalled {degrees(-jump.crest())} short of upright, with {jump.momentum()} of the {jump.cost()} momentum it needed"

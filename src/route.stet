@@ -10,6 +10,8 @@ const vocabulary: List<Text> = [
   "run", "walk", "rest", "plant", "climb", "dare", "turn", "flip", "repeat", "figure",
 ]
 
+const print_choices = one_of(vault.Closeness.all.map(grade => grade.print))
+
 pub type Paces = Int where 1 <= it <= most_paces
 pub type SignedPaces = Int where -most_paces <= it <= most_paces
 pub type Strength = Int where 1 <= it <= longest_rest
@@ -49,6 +51,12 @@ data Word { text: Str, line: Int }
 fn Word.mistake(self, message: Str) -> Mistake { Mistake { line: @line, message } }
 
 fn Word.unclosed(self) -> Mistake { @mistake("this `{@text}` has no closing ]") }
+
+// Lists the choices for a message, as in "a, b or c".
+fn one_of(choices: [Str]) -> Text {
+  last = choices.size - 1
+  "{choices[..last].join(", ")} or {choices[last]}"
+}
 
 // `Str.lines` ends a line only at LF or CR LF, and a comment mustn't run on past a lone CR.
 fn split_lines(source: Str) -> List<Str> {
@@ -113,7 +121,7 @@ fn read_climb(edit words: Deque<Word>) -> vault.Climb? {
 // Reads the `dare` that may follow a `plant` and its `climb`.
 fn read_dare(edit words: Deque<Word>) -> vault.Closeness? {
   verb = try read_if(edit words, "dare")
-  wanted = "`dare` needs a print (spokes, buds, flower, crown or whisker)"
+  wanted = "`dare` needs a print ({print_choices})"
   word = words.pop_front() else fail verb.mistake(wanted)
   if vault.Closeness.all.first_where(known => known.print == word.text) is some(grade) {
     return grade

@@ -118,16 +118,12 @@ pub table Closeness | phrase: Str    | print: Str | least_spare: Size | most_spa
   whisker           | "by a whisker" | "whisker"  | 0                 | 49
 }
 
-pub table closeness(spare: Int) -> Closeness {
-  1300..     => :easy
-  800..=1299 => :brisk
-  400..=799  => :close
-  50..=399   => :narrow
-  else       => :whisker
+// The safest grade that this much to spare reaches. A fall has no grade, however near it came.
+pub fn closeness(spare: Int) -> Closeness? {
+  Closeness.all.first_where(grade => spare >= grade.least_spare)
 }
 
-// A fall earns no grade, however near it came.
-pub fn Jump.earns(self, grade: Closeness) -> Bool { @crosses() and closeness(@spare()) == grade }
+pub fn Jump.earns(self, grade: Closeness) -> Bool { closeness(@spare()) == grade }
 
 // Proofs of the numbers that README.md gives. They're written out, and don't use the constants
 // above, so that a change to one of those is noticed.
@@ -140,12 +136,13 @@ pub proof fn jump_is_as_documented(jump: Jump) {
   claim jump.distance() == 24 + 24 + jump.climb
 }
 
-pub proof fn grades_are_as_documented(spare: Size) {
+pub proof fn grades_are_as_documented(spare: Int) {
   claim (closeness(spare) == :easy) == (spare >= 1300)
   claim (closeness(spare) == :brisk) == (800 <= spare <= 1299)
   claim (closeness(spare) == :close) == (400 <= spare <= 799)
   claim (closeness(spare) == :narrow) == (50 <= spare <= 399)
-  claim (closeness(spare) == :whisker) == (spare <= 49)
+  claim (closeness(spare) == :whisker) == (0 <= spare <= 49)
+  claim (closeness(spare) is none) == (spare < 0)
 }
 
 // Proofs about pairs of jumps
@@ -164,7 +161,9 @@ pub proof fn no_handicap_rescues_a_fall(fall: Jump, worse: Jump) {
 pub proof fn closer_never_has_fewer_spokes(closer: Jump, safer: Jump) {
   require 0 <= closer.spare() <= safer.spare()
   claim closer.stamps().size >= safer.stamps().size
-  claim Int(closeness(closer.spare())) >= Int(closeness(safer.spare()))
+  claim closeness(closer.spare()) is some(closer_grade)
+    and closeness(safer.spare()) is some(safer_grade)
+    and Int(closer_grade) >= Int(safer_grade)
 
   slower_pole_never_overtakes(closer.spare(), safer.spare(), -lean, -lean)
 }
