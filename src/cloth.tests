@@ -52,24 +52,27 @@ fn is_same_shape(printed: Shape, drawn: Shape) -> Bool {
   }
 }
 
-// The cloth has each jump's fan, shape for shape and in order, and no other marks. They're measured
-// from the first pole.
+// The cloth has each jump's fan, shape for shape and in order, with a fall's mud just under its
+// fan, and no other marks. They're measured from the first pole.
 fn check_marks(made: Trip, svg: Str) {
-  printed = reader.layers(svg)
-  blot = least_blot(made)
   first = made.plantings[0].foot
-  var next = 0
+  var fans = List<List<Layer>>(), wanted = List<Layer>()
   for planting in made.plantings {
     foot = Point { x: planting.foot.x - first.x, y: planting.foot.y - first.y }
-    for drawn in fan.draw(Planting { ..planting, foot }, blot) {
-      expect next < printed.size
-      expect printed[next].ink == drawn.ink and printed[next].shapes.size == drawn.shapes.size
-      for at, shape in drawn.shapes { expect is_same_shape(printed[next].shapes[at], shape) }
-      next += 1
-    }
+    moved = Planting { ..planting, foot }
+    layers = fan.draw(moved)
+    fans.push(layers)
+    if not planting.jump.crosses() { wanted.append(grown_blot(moved, fans)) }
+    wanted.append(layers)
   }
 
-  expect next == printed.size
+  printed = reader.layers(svg)
+  expect printed.size == wanted.size
+  for next, drawn in wanted {
+    expect printed[next].ink == drawn.ink and printed[next].shapes.size == drawn.shapes.size
+    for at, shape in drawn.shapes { expect is_same_shape(printed[next].shapes[at], shape) }
+  }
+
   expect printed.count(layer => layer.ink == :mud) == if made.ending == :fell { 1 } else { 0 }
 }
 
@@ -126,6 +129,14 @@ test "so does the cloth of an extreme trip" {
       )
     )
   )
+}
+
+test "every fall has a great blot of mud, and no crossing has any" (jump: vault.Jump) {
+  run_up: route.Step = if jump.run_up == 0 { :walk(1) } else { :run(jump.run_up) }
+  made = trip.follow(route.Route { steps: [run_up, :plant(jump.climb, none)] }, jump.legs)
+  blots = marks(made).filter(layer => layer.ink == :mud)
+  expect blots.size == if jump.crosses() { 0 } else { 1 }
+  if plane.bounds(ink.extremes(blots)) is some(box) { expect box.width() > 1.5 * F64(jump.reach()) }
 }
 
 // How far the mud spreads on the finished cloth, which is 1800 wide.

@@ -21,6 +21,9 @@ fn place(planting: Planting, angle: F64, height: F64) -> Point {
   planting.foot.toward(F64(planting.heading) + from_ahead, height * length(planting, angle))
 }
 
+// `size` is in hundredths of the reach.
+fn hands(planting: Planting, size: F64) -> F64 { size * F64(planting.jump.reach()) / 100.0 }
+
 // One stamp of the pole, with the angle that it has to itself.
 data Rib { angle: F64, room: F64 }
 
@@ -66,8 +69,6 @@ type Fan { planting: Planting, ribs: List<Rib>, layers: List<Layer> = [] }
 
 fn Fan.at(self, angle: F64, height: F64) -> Point { place(@planting, angle, height) }
 
-fn Fan.hands(self, size: F64) -> F64 { size * F64(@planting.jump.reach()) / 100.0 }
-
 // Stamps the pole at each tick, tapering toward its foot.
 fn Fan.spokes(edit self, ink: Dye, high: F64, width: F64) {
   shapes = @ribs.map(rib => {
@@ -101,7 +102,7 @@ fn Fan.petals(edit self, ink: Dye, ribs: [Rib], low: F64, high: F64, fullness: F
 }
 
 fn Fan.beads(edit self, ink: Dye, ribs: [Rib], height: F64, radius: F64) {
-  shapes = ribs.map(rib => Shape.dot(@at(rib.angle, height), @hands(radius)))
+  shapes = ribs.map(rib => Shape.dot(@at(rib.angle, height), hands(@planting, radius)))
   @layers.push(Layer { ink, shapes })
 }
 
@@ -118,7 +119,7 @@ fn Fan.band(edit self, ink: Dye, low: F64, high: F64) {
 fn Fan.hub(edit self, inks: [Dye], radius: F64) {
   for at, ink in inks {
     share = 1.0 - F64(at) / (F64(inks.size) + 0.3)
-    @layers.push(Layer { ink, shapes: [:dot(@planting.foot, @hands(radius * share))] })
+    @layers.push(Layer { ink, shapes: [:dot(@planting.foot, hands(@planting, radius * share))] })
   }
 }
 
@@ -196,16 +197,8 @@ fn Fan.draw_fall(edit self, ribs: [Rib]) {
   if degrees(@planting.jump.crest()) >= -30.0 { @draw_solid(ribs) } else { @draw_bare(ribs) }
 }
 
-// The mud lies where the rest of the fan would have been.
-fn Fan.blot(self, least_radius: F64) -> List<Layer> {
-  // It grows away from the pole's foot, so that it spreads ahead and not over the earlier fans.
-  growth = max(least_radius / @hands(85.0), 1.0)
-  mud.draw(@at(62.0, 0.8 * growth), @hands(85.0 * growth), seed: @planting.jump.spare())
-}
-
-// If the jump is a fall, its blot has a radius of at least `least_blot` hands.
-pub fn draw(planting: Planting, least_blot: F64 = 0.0) -> List<Layer> {
-  claim mud.has_mud(result) == not planting.jump.crosses()
+pub fn draw(planting: Planting) -> List<Layer> {
+  claim not mud.has_mud(result)
 
   jump = planting.jump
   ribs = ribs_at(jump.stamps().map(angle => degrees(angle)))
@@ -222,5 +215,18 @@ pub fn draw(planting: Planting, least_blot: F64 = 0.0) -> List<Layer> {
     }
   }
 
-  if jump.crosses() { fan.layers } else { fan.blot(least_blot) + fan.layers }
+  fan.layers
+}
+
+const blot_size = 85.0  // A blot's radius before it grows, in hundredths of the reach.
+
+pub fn blot_radius(fall: Planting) -> F64 { hands(fall, blot_size) }
+
+// The mud lies where the rest of the fan would have been. It's enlarged `growth` times, away from
+// the pole's foot, so that it spreads ahead and not over the earlier fans.
+pub fn blot(fall: Planting, growth: F64) -> List<Layer> {
+  claim mud.has_mud(result)
+
+  center = place(fall, 62.0, 0.8 * growth)
+  mud.draw(center, hands(fall, blot_size * growth), seed: fall.jump.spare())
 }

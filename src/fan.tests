@@ -46,23 +46,17 @@ fn mud_center(layers: [Layer]) -> Point {
   Point { x: ring.sum(p => p.x) / F64(ring.size), y: ring.sum(p => p.y) / F64(ring.size) }
 }
 
-// The layers after a blot's bubbles, or all of them if there's no blot.
-fn without_mud(layers: [Layer]) -> [Layer] {
-  if layers.find_where(layer => layer.ink == :mud) is some(at) { layers[at + 4..] } else { layers }
-}
-
 test "a fan of each kind, and its mud, move with the foot, the heading and the flip" {
   // After 14 paces, these are the five grades and two near misses. After 2, most are bad falls.
   jump = vault.Jump { legs: 100, run_up: each(14, 2), climb: each(0, 72, 77, 80, 83, 84, 100) }
   foot = Point { x: -310.0, y: 47.0 }
   planting = Planting { jump, foot, heading: each(0, 90, 217), is_flipped: each(false, true) }
-  plain = draw(planted(jump))
-  turned = draw(planting)
-  wanted = anchors(without_mud(plain)).map(point => moved(point, planting))
-  found = anchors(without_mud(turned))
+  wanted = anchors(draw(planted(jump))).map(point => moved(point, planting))
+  found = anchors(draw(planting))
   expect found.size == wanted.size
   for at, point in found { expect point.distance_to(wanted[at]) < 0.001 }
   if not jump.crosses() {
+    (plain, turned) = (blot(planted(jump), growth: 1.0), blot(planting, growth: 1.0))
     expect mud_center(turned).distance_to(moved(mud_center(plain), planting)) < 0.001
   }
 }
@@ -99,8 +93,7 @@ type Look = spokes | buds | flower | crowned | plumed
 
 // Tells the prints apart by eye: by their petals, their bands of color, and how far they spread.
 fn look_of(jump: vault.Jump) -> Look {
-  all_layers = draw(planted(jump))
-  layers = without_mud(all_layers)
+  layers = draw(planted(jump))
   shapes = layers.flat_map(layer => layer.shapes)
   if not shapes.any(shape => shape is :blob(_)) { return :spokes }
   if not shapes.any(shape => shape is :polygon(corners) and corners.size > 3) { return :buds }
@@ -177,20 +170,14 @@ test "a closer fan has no fewer shapes than any safer one, but for a little of i
   }
 }
 
-test "every fall has a great blot of mud, and no crossing has any" (jump: vault.Jump) {
-  blots = draw(planted(jump)).filter(layer => layer.ink == :mud)
-  expect blots.size == if jump.crosses() { 0 } else { 1 }
-  if plane.bounds(ink.extremes(blots)) is some(box) { expect box.width() > 1.5 * F64(jump.reach()) }
-}
-
 test "the mud is one great blot, in the canal ahead of the pole" (jump: vault.Jump) {
   if jump.crosses() { return }
   reach = 24.0 + F64(jump.climb)
-  layers = draw(planted(jump))
+  layers = blot(planted(jump), growth: 1.0)
   center = mud_center(layers)
   expect center.x > 0.5 * reach and center.distance_to(plane.origin) < reach
-  blot = layers.first_where(layer => layer.ink == :mud) else panic("there's no mud")
-  expect blot.shapes.any(shape => shape is :blob(corners) and area(corners) > reach * reach)
+  splash = layers.first_where(layer => layer.ink == :mud) else panic("there's no mud")
+  expect splash.shapes.any(shape => shape is :blob(corners) and area(corners) > reach * reach)
 }
 
 fn area(corners: [Point]) -> F64 {
