@@ -58,29 +58,30 @@ fn one_of(choices: [Str]) -> Text {
   "{choices[..last].join(", ")} or {choices[last]}"
 }
 
-// `Str.lines` ends a line only at LF or CR LF, and a comment mustn't run on past a lone CR.
-fn split_lines(source: Str) -> List<Str> {
-  var lines = List<Str>()
-  for stretch in source.lines() {
-    for line in stretch.split('\r') { lines.push(line) }
-  }
+// Adds the words that come before the line's comment.
+fn add_words(edit words: Deque<Word>, text: Str, line: Int) {
+  from text
 
-  lines
+  (code, _comment) = text.cut('#')
+  for spaced in unicode.words(code) {
+    var rest = spaced
+    while not rest.is_empty() {
+      // A bracket is a word of its own, even with no space beside it.
+      size = max(rest.bytes.find_where(byte => byte is '[' | ']') else rest.size, 1)
+      words.push_back(Word { text: rest[..size], line })
+      rest = rest[size..]
+    }
+  }
 }
 
 // Leaves out all that isn't a word: a byte order mark, line ends, comments and white space.
 fn split_words(source: Str) -> Deque<Word> {
-  var words = Deque<Word>()
-  for index, line in split_lines(source.trim_prefix("\u{feff}")) {
-    (code, _comment) = line.cut('#')
-    for spaced in unicode.words(code) {
-      var rest = spaced
-      while not rest.is_empty() {
-        // A bracket is a word of its own, even with no space beside it.
-        size = max(rest.bytes.find_where(byte => byte is '[' | ']') else rest.size, 1)
-        words.push_back(Word { text: rest[..size], line: index + 1 })
-        rest = rest[size..]
-      }
+  var words = Deque<Word>(), line = 1
+  for stretch in source.trim_prefix("\u{feff}").lines() {
+    // `lines` ends a line only at LF or CR LF, and a comment mustn't run on past a lone CR.
+    for text in stretch.split('\r') {
+      add_words(edit words, text, line)
+      line += 1
     }
   }
 
