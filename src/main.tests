@@ -24,84 +24,58 @@ test "a pasted route may have any kind of space" with scenarios {
   })
 }
 
-test "the cloth can be saved, but not over its route" with scenarios {
-  with_tool(() => {
-    expect run_command("in -o cloth.svg") == CommandResult { stderr: whisker }
-    expect read_file("cloth.svg") == run_command("in").stdout
-    expect run_command("in -o ./in") == CommandResult {
-      exit_code: 2,
-      stderr: "canal: won't overwrite \"./in\": it isn't empty, and doesn't begin with <svg\n",
-    }
-
-    expect read_file("in") == "run 10 plant climb 72\n"
-    expect run_command("in -o nowhere/cloth.svg").exit_code == 3
-  })
+// The run saves in `out` just the cloth that it would have printed.
+fn check_saves(file: Str, out: Str, input: Str = "") {
+  printed = run_command(file, input: input)
+  expect run_command("{file} -o {out}", input: input) == CommandResult { stderr: printed.stderr }
+  expect read_file(out) == printed.stdout
 }
 
-test "a route isn't overwritten when it comes through a pipe" with scenarios {
-  with_tool(() => {
-    expect run_command("-o in", input: "run 10 plant climb 72\n").exit_code == 2
-    expect read_file("in") == "run 10 plant climb 72\n"
-  })
+// The run refuses to overwrite `out`, which holds `held`.
+fn check_refuses(file: Str, out: Str, held: [u8], input: Str = "") {
+  write_file(out, held)
+  expect run_command("{file} -o {out}", input: input) == CommandResult {
+    exit_code: 2,
+    stderr: "canal: won't overwrite \"{out}\": it isn't empty, and doesn't begin with <svg\n",
+  }
+
+  expect read_file_bytes(out) == held
 }
 
-test "a file that's one part of a piped route isn't overwritten" with scenarios {
-  figures = "figure petal [ walk 60 turn 90 walk -28 run 20 plant climb 60 dare whisker ]\n"
-  ring = "repeat 12 [ petal turn 30 ]\n"
-  with_tool(() => {
-    write_file("ring.vault", ring)
-    refused = run_command("-o ring.vault", input: figures + ring)
-    expect refused.exit_code == 2 and refused.stdout == "" and refused.stderr.contains("overwrite")
-    expect read_file("ring.vault") == ring
-  })
+// The run reports a mistake, and leaves no cloth: it prints none, and doesn't make or change `out`.
+fn check_mistake(file: Str, out: Str, input: Str, message_start: Str) {
+  held = read_file_bytes(out)
+  refused = run_command("{file} -o {out}", input: input)
+  expect refused.exit_code == 1 and refused.stderr.starts_with("canal: {message_start}")
+  expect refused.stdout == "" and read_file_bytes(out) == held
+  expect run_command(file, input: input) == refused
 }
 
 const old_cloth = "<svg xmlns=\"http://www.w3.org/2000/svg\"></svg>\n"
 
-test "another route isn't overwritten, but an old cloth is" with scenarios {
+test "--out saves a new file in a folder that exists, or replaces an old cloth" with scenarios {
   with_tool(() => {
+    check_saves("in", "cloth.svg")
+    expect run_command("in -o nowhere/cloth.svg").exit_code == 3
+
     write_file("b.vault", "run 14 plant climb 83\n")
     write_file("old.svg", old_cloth)
-    expect run_command("in -o b.vault").exit_code == 2
-    expect run_command("b.vault -o old.svg") == CommandResult {
-      stderr: "Dry after 1 jump. Jump 1 crossed by a whisker, with 1 momentum to spare.\n",
-    }
-
-    expect read_file("old.svg") == run_command("b.vault").stdout
+    check_saves("b.vault", "old.svg")
+    expect run_command("b.vault").stderr
+      == "Dry after 1 jump. Jump 1 crossed by a whisker, with 1 momentum to spare.\n"
   })
 }
 
-table Phrase | text: Str {
-  run        | "run 9 "
-  jump       | "plant climb 5\n"
-  row        | "repeat 2 [ run 12 plant ]\r\n"
-  comment    | "# één\n"
-}
-
-type Phrases = List<Phrase> where it.size <= 4
-
-fn spell(phrases: [Phrase]) -> Text { phrases.map(phrase => phrase.text).join("") }
-
-// A pipe can do anything to a file on the way, so what's piped needn't resemble what's kept.
-test "whatever is piped in, a route is never lost, and a cloth can be replaced" (
-  kept: Phrases,
-  piped: Phrases,
-) with scenarios {
+test "--out spares its own route, another route, and a part of a piped one" with scenarios {
+  own = "run 10 plant climb 72\n"
+  figures = "figure petal [ walk 60 turn 90 walk -28 run 20 plant climb 60 dare whisker ]\n"
+  ring = "repeat 12 [ petal turn 30 ]\n"
   with_tool(() => {
-    write_file("out", spell(kept))
-    saving = run_command("-o out", input: spell(piped))
-    if piped.all(phrase => phrase == :comment) {
-      expect saving.exit_code == 1 and read_file("out") == spell(kept)
-      return
-    }
-
-    printed = run_command("", input: spell(piped)).stdout
-    expect saving.exit_code == if kept.is_empty() { 0 } else { 2 }
-    expect read_file("out") == if kept.is_empty() { printed } else { spell(kept) }
-
-    expect run_command("in -o cloth.svg").exit_code == 0
-    expect run_command("-o cloth.svg", input: spell(piped)).exit_code == 0
-    expect read_file("cloth.svg") == printed
+    check_refuses("in", "./in", held: own)
+    check_refuses("", "in", held: own, input: own)
+    check_refuses("in", "b.vault", held: "run 14 plant climb 83\n")
+    check_refuses("", "ring.vault", held: ring, input: figures + ring)
+    check_refuses("", "end.vault", held: "]\n", input: "repeat 3 [ run 10 plant\n]\n")
   })
 }
 
@@ -120,55 +94,75 @@ table Scrap | bytes: [u8] {
 
 type Scraps = List<Scrap> where it.size <= 3
 
-test "only a file that's empty or begins with <svg is replaced, however the route comes in" (
+test "--out replaces only a file that's empty or begins with <svg, however the route comes in" (
   scraps: Scraps,
 ) with scenarios {
   set_time_limit(120s)
   file = each("in", "-", "")
+  input = "run 10 plant climb 72"
   held = scraps.flat_map(scrap => copy scrap.bytes)
   with_tool(() => {
-    write_file("out", held)
-    saving = run_command("{file} -o out", input: "run 10 plant climb 72")
     if scraps is [] | [:svg, ..] {
-      expect saving == CommandResult { stderr: whisker }
-      expect read_file("out") == run_command("in").stdout
+      write_file("out", held)
+      check_saves(file, "out", input)
     } else {
-      expect read_file_bytes("out") == held
-      expect saving.exit_code == 2 and saving.stdout == ""
-      expect saving.stderr.contains("won't overwrite")
+      check_refuses(file, "out", held, input)
     }
   })
 }
 
-test "input with no words doesn't wipe a saved cloth" with scenarios {
-  source = each("", "\n  # run 10 plant\n\n")
+table Phrase | text: Str {
+  run        | "run 9 "
+  jump       | "plant climb 5\n"
+  row        | "repeat 2 [ run 12 plant ]\r\n"
+  comment    | "# één\n"
+}
+
+type Phrases = List<Phrase> where it.size <= 4
+
+fn spell(phrases: [Phrase]) -> Text { phrases.map(phrase => phrase.text).join("") }
+
+// A pipe can do anything to a file on the way, so what's piped needn't resemble what's kept.
+test "and that holds whatever is piped in" (kept: Phrases, piped: Phrases) with scenarios {
+  set_time_limit(120s)
+  input = spell(piped)
   with_tool(() => {
-    write_file("rings.svg", old_cloth)
-    refused = run_command("-o rings.svg", input: source)
-    expect refused.exit_code == 1 and refused.stderr.starts_with("canal: line 1: ")
-    expect refused.stdout == "" and read_file("rings.svg") == old_cloth
-    expect run_command("", input: source) == refused
+    write_file("out", spell(kept))
+    if piped.all(phrase => phrase == :comment) {
+      check_mistake("", "out", input, "line 1: ")
+      return
+    }
+
+    if kept.is_empty() {
+      check_saves("", "out", input)
+    } else {
+      check_refuses("", "out", spell(kept), input)
+    }
+
+    expect run_command("in -o cloth.svg").exit_code == 0
+    check_saves("", "cloth.svg", input)
+  })
+}
+
+test "a mistake leaves no cloth, and is reported before any refusal to overwrite" with scenarios {
+  (source, message_start) = each(
+    ("", "line 1: the route has no words\n"),
+    ("\n  # run 10 plant\n\n", "line 1: the route has no words\n"),
+    ("plant\ndare", "line 2: "),
+    ("figure coil [ run 10 plant\n  coil ]\nrun 14 plant\n", "line 2: "),
+    ("figure a [] {"a ".repeat(500)}\na", "line 2: "),
+    ("run 10 plant\nrest 100\nrest 0\n", "line 3: "),
+    ("run 10 plant\nfigure rest [ walk 5 ]\n", "line 2: "),
+    ("# a row\rrun 10 plant\r\nflip climb 5\n", "line 3: there's no pole to climb"),
+  )
+  with_tool(() => {
     write_file("in", source)
-    expect run_command("in -o new.svg") == refused and read_file("new.svg") is none
-  })
-}
-
-test "the end of a piped route isn't overwritten" with scenarios {
-  with_tool(() => {
-    write_file("end.vault", "]\n")
-    refused = run_command("-o end.vault", input: "repeat 3 [ run 10 plant\n]\n")
-    expect refused.exit_code == 2 and refused.stderr.contains("won't overwrite")
-    expect refused.stdout == "" and read_file("end.vault") == "]\n"
-  })
-}
-
-test "a mistake is reported before a refusal to overwrite" with scenarios {
-  with_tool(() => {
+    write_file("old.svg", old_cloth)
     write_file("kept.vault", "run 14 plant climb 83\n")
-    refused = run_command("-o kept.vault", input: "# a row\rrun 10 plant\r\nflip climb 5\n")
-    expect refused.exit_code == 1 and refused.stdout == ""
-    expect refused.stderr.starts_with("canal: line 3: there's no pole to climb")
-    expect read_file("kept.vault") == "run 14 plant climb 83\n"
+    for out in ["new.svg", "old.svg", "kept.vault"] {
+      check_mistake("", out, source, message_start)
+      check_mistake("in", out, "", message_start)
+    }
   })
 }
 
@@ -231,19 +225,6 @@ test "however a trip ends, its whole cloth is saved and its note is given" with 
   })
 }
 
-test "a mistake in a dare or a figure leaves no cloth" with scenarios {
-  source = each(
-    "plant\ndare",
-    "figure coil [ run 10 plant\n  coil ]\nrun 14 plant\n",
-    "figure a [] {"a ".repeat(500)}\na",
-  )
-  with_tool(() => {
-    refused = run_command("-o cloth.svg", input: source)
-    expect refused.exit_code == 1 and refused.stderr.starts_with("canal: line 2: ")
-    expect refused.stdout == "" and read_file("cloth.svg") is none
-  })
-}
-
 test "later jumps use the rested legs, and --jumps shows them" with scenarios {
   (legs, source, wanted) = each(
     (
@@ -283,16 +264,6 @@ test "a rest leaves no mark, and has no line in --jumps" with scenarios {
   with_tool(() => {
     expect run_command("--jumps", input: source)
       == run_command("--jumps", input: source.replace("rest 5", "turn 0"))
-  })
-}
-
-test "a wrong rest, or a figure named rest, leaves no cloth" with scenarios {
-  (source, line) =
-    each(("run 10 plant\nrest 100\nrest 0\n", 3), ("run 10 plant\nfigure rest [ walk 5 ]\n", 2))
-  with_tool(() => {
-    refused = run_command("-o cloth.svg", input: source)
-    expect refused.exit_code == 1 and refused.stderr.starts_with("canal: line {line}: ")
-    expect refused.stdout == "" and read_file("cloth.svg") is none
   })
 }
 

@@ -11,46 +11,43 @@ python3 -c 'import xml.dom.minidom as dom; dom.parse("cloth.svg")'
 "$PROGRAM" fall.vault --out again.svg 2> note
 cmp cloth.svg again.svg
 
-# The cloth never overwrites its route, by any name, or when the route is on standard input.
-cp fall.vault kept.vault
+# Runs a shell command, which has to end with this exit code and message, and make or change no
+# route or cloth.
+refused() {
+  before=$(cksum ./*.vault ./*.svg)
+  code=0
+  sh -c "$3" 2> note || code=$?
+  test "$code" -eq "$1"
+  grep -q "^canal: $2" note
+  test "$(cksum ./*.vault ./*.svg)" = "$before"
+}
+
+# --out spares a file that isn't a cloth, by any name, and however the route comes in.
+cp fall.vault copy.vault
 ln fall.vault hard.vault
 ln -s fall.vault soft.vault
-refused() {
-  code=0
-  "$PROGRAM" "$@" 2> note || code=$?
-  test "$code" -eq 2
-  grep -q "^canal: won't overwrite " note
-  cmp fall.vault kept.vault
-}
-refused fall.vault --out hard.vault
-refused fall.vault --out soft.vault
-refused soft.vault --out fall.vault
-refused --out fall.vault < fall.vault
-refused - --out soft.vault < fall.vault
-
-# Nor where the input can't be traced to its file.
-spared() {
-  code=0
-  sh -c "$1" 2> note || code=$?
-  test "$code" -eq "${2:-2}"
-  cmp fall.vault kept.vault
-}
-spared 'cat fall.vault | "$PROGRAM" --out fall.vault'
-spared 'sed s/60/59/ fall.vault | "$PROGRAM" /dev/stdin --out soft.vault'
-spared '"$PROGRAM" --out fall.vault <> fall.vault'
+echo old > piped.svg
+for command in \
+  '"$PROGRAM" fall.vault --out hard.vault' \
+  '"$PROGRAM" fall.vault --out soft.vault' \
+  '"$PROGRAM" soft.vault --out fall.vault' \
+  '"$PROGRAM" --out fall.vault < fall.vault' \
+  '"$PROGRAM" --out fall.vault <> fall.vault' \
+  '"$PROGRAM" - --out soft.vault < fall.vault' \
+  '"$PROGRAM" --out fall.vault < copy.vault' \
+  '"$PROGRAM" --out copy.vault < fall.vault' \
+  'cat fall.vault | "$PROGRAM" --out fall.vault' \
+  'cat fall.vault | "$PROGRAM" --out piped.svg' \
+  'sed s/60/59/ fall.vault | "$PROGRAM" /dev/stdin --out soft.vault'
+do
+  refused 2 "won't overwrite " "$command"
+done
 
 # With no words left to read, the mistake is reported first.
-spared '{ read -r _; "$PROGRAM" --out fall.vault; } < fall.vault' 1
-spared '"$PROGRAM" --out fall.vault < /dev/null' 1
+refused 1 'line 1: ' '{ read -r _; "$PROGRAM" --out fall.vault; } < fall.vault'
+refused 1 'line 1: ' '"$PROGRAM" --out fall.vault < /dev/null'
 
-# A shell may pass on a copy of the route, as bash does for a long here-string.
-spared 'cp fall.vault copy.vault; "$PROGRAM" --out fall.vault < copy.vault'
-
-# Other files are spared too, unless they're empty or begin with <svg.
-refused --out kept.vault < fall.vault
-echo old > piped.svg
-spared 'cat fall.vault | "$PROGRAM" --out piped.svg'
-test "$(cat piped.svg)" = old
+# A file that's empty or begins with <svg is replaced.
 for start in '' '<svg'; do
   printf '%s' "$start" > piped.svg
   cat fall.vault | "$PROGRAM" --out piped.svg 2> note
@@ -94,8 +91,5 @@ END
 "$PROGRAM" figures.vault --out figures.svg 2> note
 grep -q '^Dry after 500 jumps' note
 echo fbjjjj >> figures.vault
-code=0
-"$PROGRAM" figures.vault --out over.svg 2> note || code=$?
-test "$code" -eq 1
-grep -q '^canal: line 20003: this `fbjjjj` takes the route over 500 uses' note
-test ! -e over.svg
+refused 1 'line 20003: this `fbjjjj` takes the route over 500 uses' \
+  '"$PROGRAM" figures.vault --out over.svg'
