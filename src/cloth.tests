@@ -1,14 +1,12 @@
+import ./helpers { trip_of, trip_of_jump }
 import ./ink { Shape }
 import ./plane { Point }
 import ./reader
 import ./route
 import ./vault
 
-fn trip_of(source: Str) -> Trip { trip.follow(route.parse(source), 100) }
-
 test "a jump always prints, with its note on the selvedge" (jump: vault.Jump) {
-  run_up: route.Step = if jump.run_up == 0 { :walk(1) } else { :run(jump.run_up) }
-  made = trip.follow(route.Route { steps: [run_up, :plant(jump.climb, none)] }, jump.legs)
+  made = trip_of_jump(jump)
   svg = print(made)
   expect svg.contains(">{note.summary(made)}</text>")
   expect svg.ends_with("</svg>\n")
@@ -132,9 +130,7 @@ test "so does the cloth of an extreme trip" {
 }
 
 test "every fall has a great blot of mud, and no crossing has any" (jump: vault.Jump) {
-  run_up: route.Step = if jump.run_up == 0 { :walk(1) } else { :run(jump.run_up) }
-  made = trip.follow(route.Route { steps: [run_up, :plant(jump.climb, none)] }, jump.legs)
-  blots = marks(made).filter(layer => layer.ink == :mud)
+  blots = marks(trip_of_jump(jump)).filter(layer => layer.ink == :mud)
   expect blots.size == if jump.crosses() { 0 } else { 1 }
   if plane.bounds(ink.extremes(blots)) is some(box) { expect box.width() > 1.5 * F64(jump.reach()) }
 }
@@ -313,14 +309,14 @@ test "a dared jump prints as its run and climb do by hand" (
   if utmost.run_up == 0 { return }
 
   // The second jump shows where the first one landed.
-  dared = trip.follow(
-    route.parse("run {utmost.run_up} plant climb {utmost.climb} dare {grade.print} run 9 plant"),
+  dared = trip_of(
+    "run {utmost.run_up} plant climb {utmost.climb} dare {grade.print} run 9 plant",
     utmost.legs,
   )
   jump = dared.plantings[0].jump
   by_hand =
     "walk {utmost.run_up - jump.run_up} run {jump.run_up} plant climb {jump.climb} run 9 plant"
-  expect print(dared) == print(trip.follow(route.parse(by_hand), utmost.legs))
+  expect print(dared) == print(trip_of(by_hand, utmost.legs))
 }
 
 test "a jump that follows a fall isn't printed" {

@@ -1,9 +1,7 @@
 // The routes in examples/ have to keep doing what their comments and the README say.
+import ./helpers { trip_of }
 import ./note
 import ./plane
-import ./route
-import ./trip { Trip }
-import ./vault
 
 const disaster: Str = embed "../examples/disaster.vault"
 const moths: Str = embed "../examples/moths.vault"
@@ -12,8 +10,6 @@ const rosette: Str = embed "../examples/rosette.vault"
 const thistledown: Str = embed "../examples/thistledown.vault"
 const whisker: Str = embed "../examples/whisker.vault"
 const wreath: Str = embed "../examples/wreath.vault"
-
-fn trip_of(source: Str, legs: vault.Legs = 100) -> Trip { trip.follow(route.parse(source), legs) }
 
 fn spokes(source: Str) -> List<Int> {
   trip_of(source).plantings.map(planting => planting.jump.stamps().size)

@@ -1,5 +1,6 @@
 // These tests run the real main on a simulated machine.
 import server/scenarios { CommandResult, read_file, read_file_bytes, run_command, write_file }
+import ./helpers { trip_of }
 
 const whisker = "Dry after 1 jump. Jump 1 crossed by a whisker, with 16 momentum to spare.\n"
 
@@ -178,7 +179,7 @@ test "weaker legs turn a whisker into a fall, which isn't an error" with scenari
 test "the command prints a trip's whole cloth, and its note" with scenarios {
   source = "turn 30 repeat 4 [ run 10 plant climb 60 flip ]"
   legs: vault.Legs = each(100, 90, 0)
-  made = trip.follow(route.parse(source), legs)
+  made = trip_of(source, legs)
   with_tool(() => {
     expect run_command("--legs {legs}", input: source)
       == CommandResult { stdout: cloth.print(made), stderr: note.summary(made) + "\n" }
@@ -221,7 +222,7 @@ test "however a trip ends, its whole cloth is saved and its note is given" with 
   with_tool(() => {
     expect run_command("-o cloth.svg --legs {legs}", input: source)
       == CommandResult { stderr: "{wanted}\n" }
-    expect read_file("cloth.svg") == cloth.print(trip.follow(route.parse(source), legs))
+    expect read_file("cloth.svg") == cloth.print(trip_of(source, legs))
   })
 }
 

@@ -1,7 +1,5 @@
+import ./helpers { trip_of, trip_of_jump }
 import ./reader
-import ./route
-
-fn trip_of(source: Str) -> Trip { trip.follow(route.parse(source), 100) }
 
 test "a fall's note says how near it came" {
   expect summary(trip_of("repeat 9 [ run 10 plant climb 60 ]"))
@@ -109,8 +107,7 @@ test "a dry trip's note gives the true reason if it ends early, and none if it d
 test "a fall's note has its true numbers, and advice that works" (jump: Jump) {
   momentum = jump.legs * 150 * jump.run_up / (jump.run_up + 5)
   needed = 3000 + 97 * jump.climb
-  run_up: route.Step = if jump.run_up == 0 { :walk(1) } else { :run(jump.run_up) }
-  words = summary(trip.follow(route.Route { steps: [run_up, :plant(jump.climb, none)] }, jump.legs))
+  words = summary(trip_of_jump(jump))
   expect words.starts_with("Mud! Jump 1 stalled ") == (momentum < needed)
   if momentum >= needed { return }
 

@@ -1,4 +1,4 @@
-fn trip_of(source: Str) -> Trip { follow(route.parse(source), 100) }
+import ./helpers { trip_of }
 
 fn legs_of(source: Str) -> List<Int> {
   trip_of(source).plantings.map(each_one => Int(each_one.jump.legs))
@@ -108,7 +108,7 @@ test "a rest gives back strength, but no more than the route started with" (
   legs: Legs,
   strength: route.Strength,
 ) {
-  trip = follow(route.parse("repeat 11 [ ] rest {strength} run 9 plant"), legs)
+  trip = trip_of("repeat 11 [ ] rest {strength} run 9 plant", legs)
   expect trip.plantings.first()?.jump.legs
     == if legs <= 20 { none } else if strength >= 20 { legs } else { legs - 20 + strength }
 }
@@ -434,8 +434,7 @@ test "a dare chooses afresh as the legs tire, until nothing crosses" {
 
 test "legs give out just when a repeat would tire them to 0" {
   legs: Legs = each(0..=100)
-  expect follow(route.parse("repeat 2 []"), legs).ending
-    == if legs <= 2 { :worn_out } else { :finished }
+  expect trip_of("repeat 2 []", legs).ending == if legs <= 2 { :worn_out } else { :finished }
 }
 
 table Token | text: Str {
