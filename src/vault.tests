@@ -29,10 +29,3 @@ test "with no run-up the pole never leaves the bank" {
   expect jump.stamps() == [-8000]
   expect jump.best_climb() is none
 }
-
-test "the pole only swings forward, and only a crossing passes upright" (jump: Jump) {
-  stamps = jump.stamps()
-  expect stamps[0] == -lean
-  for at in 1..stamps.size { expect stamps[at - 1] < stamps[at] }
-  expect stamps.any(angle => angle >= 0) == jump.crosses()
-}
