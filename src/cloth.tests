@@ -25,18 +25,32 @@ test "a route prints the same every time, in all three colors and crackled" {
   expect svg.contains(wax.crackle(width, height).text())
 }
 
-// After 14 paces on fresh legs, these climbs give every grade of crossing, and then falls.
-type Daring = Int where 68 <= it <= 86
-data Hop { turn: route.Degrees, flips: Bool, climb: Daring }
-type Hops = List<Hop> where 1 <= it.size <= 5
+// A jump, and the way to it. The kinds of hop below differ only in the ranges of their numbers.
+data Hop<Walk, Run, Climb> { turn: route.Degrees, flips: Bool, walk: Walk, run: Run, climb: Climb }
 
-fn spell(hops: [Hop]) -> Text {
+fn spell<Walk: Shown, Run: Shown, Climb: Shown>(hops: [Hop<Walk, Run, Climb>]) -> Text {
   lines: List<Text> = hops.map(hop => {
-    "turn {hop.turn} {if hop.flips { "flip" } else { "" }} run 14 plant climb {hop.climb}"
+    flip = if hop.flips { "flip" } else { "" }
+    "turn {hop.turn} {flip} walk {hop.walk} run {hop.run} plant climb {hop.climb}"
   })
 
   lines.join("\n")
 }
+
+type NoWalk = Int where it == 0
+
+// After 14 paces on fresh legs, these climbs give every grade of crossing, and then falls.
+type RiskyRun = Int where it == 14
+type RiskyClimb = Int where 68 <= it <= 86
+type RiskyHops = List<Hop<NoWalk, RiskyRun, RiskyClimb>> where 1 <= it.size <= 5
+
+// These are made at top speed, with long walks between them.
+type FullRun = Int where it == 40
+type FarApartHops = List<Hop<route.Paces, FullRun, vault.Climb>> where it.size <= 4
+
+// These have any run and climb, so their fans come in all sizes, and are mostly bare spokes.
+type AnyRun = Int where 2 <= it <= 42
+type AnySizeHops = List<Hop<NoWalk, AnyRun, vault.Climb>> where 1 <= it.size <= 3
 
 // The SVG rounds each number to a tenth.
 fn is_near(a: Point, b: Point) -> Bool { (a.x - b.x).abs() < 0.08 and (a.y - b.y).abs() < 0.08 }
@@ -107,7 +121,7 @@ fn check_cloth(made: Trip) {
   expect svg.contains("<title>{note.summary(made)}</title>")
 }
 
-test "the cloth repeats every jump of a trip, with mud just if it fell" (hops: Hops) {
+test "the cloth repeats every jump of a trip, with mud just if it fell" (hops: RiskyHops) {
   check_cloth(trip_of(spell(hops)))
 }
 
@@ -146,21 +160,15 @@ test "a fall at the end of a long route is big enough to see" {
   expect mud_width(print(trip_of("repeat 30 [ run 1000 plant climb 10 ] plant"))) > 40.0
 }
 
-data Leg { turn: route.Degrees, paces: route.Paces, climb: vault.Climb }
-type Tour = List<Leg> where it.size <= 4
 type Laps = Int where 1 <= it <= 8
 
 test "every fall is big enough to see, wherever the route has been" (
-  tour: Tour,
+  hops: FarApartHops,
   laps: Laps,
   last_climb: vault.Climb,
 ) {
-  lines: List<Text> = tour.map(leg => {
-    "turn {leg.turn} walk {leg.paces} run 40 plant climb {leg.climb}"
-  })
-
   // The last jump has no run, so the trip falls there, if it hasn't already.
-  made = trip_of("repeat {laps} [ {lines.join(" ")} ] plant climb {last_climb}")
+  made = trip_of("repeat {laps} [ {spell(hops)} ] plant climb {last_climb}")
   svg = print(made)
   check_marks(made, svg)
   expect mud_width(svg) > 40.0
@@ -200,7 +208,7 @@ fn on_cloth(point: Point, repeat: reader.Repeat) -> Point {
 
 test "however far the vaulter walks before the first jump, the cloth looks the same" (
   hike: Hike,
-  hops: Hops,
+  hops: RiskyHops,
 ) {
   set_time_limit(120s)
   jumps = each(spell(hops), "figure hops [ {spell(hops)} ] hops turn 90 hops")
@@ -220,7 +228,7 @@ test "however far the vaulter walks before the first jump, the cloth looks the s
   }
 }
 
-test "however far apart its jumps are, a browser can show a fall" (hops: Hops, hike: Hike) {
+test "however far apart its jumps are, a browser can show a fall" (hops: RiskyHops, hike: Hike) {
   svg = print(trip_of("run 40 plant {hike.words()} {spell(hops)} plant"))
   check_fits_a_browser(svg)
   expect mud_width(svg) > 40.0
@@ -291,15 +299,8 @@ test "nor do the repeats of a very tall, thin route" {
   expect not has_tangled_repeats(svg)
 }
 
-data Leap { turn: route.Degrees, run_up: vault.RunUp, climb: vault.Climb }
-type Leaps = List<Leap> where 1 <= it.size <= 3
-
-test "no route's repeats run into each other" (leaps: Leaps) {
-  lines: List<Text> = leaps.map(leap => {
-    "turn {leap.turn} run {leap.run_up + 2} plant climb {leap.climb}"
-  })
-
-  expect not has_tangled_repeats(print(trip_of(lines.join("\n"))))
+test "no route's repeats run into each other" (hops: AnySizeHops) {
+  expect not has_tangled_repeats(print(trip_of(spell(hops))))
 }
 
 test "a dared jump prints as its run and climb do by hand" (
