@@ -136,7 +136,9 @@ fn Progress.begin_figure(edit self, figure: Size) {
 fn Progress.end_part(edit self) -> Ending? {
   done = @open_uses.pop() else return :finished
   @vaulter.come_back(done.start)
-  @place = done.after
+
+  // This goes field by field for speed. Moving it whole makes a short figure take twice as long.
+  @place = Place { part: done.after.part, at: done.after.at, loops: done.after.loops }
   none
 }
 
