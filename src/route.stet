@@ -80,7 +80,7 @@ fn split_words(source: Str) -> Deque<Word> {
   for stretch in source.trim_prefix("\u{feff}").lines() {
     // `lines` ends a line only at LF or CR LF, and a comment mustn't run on past a lone CR.
     for text in stretch.split('\r') {
-      add_words(edit words, text, line)
+      if not text.is_empty() { add_words(edit words, text, line) }
       line += 1
     }
   }
