@@ -1,33 +1,27 @@
 # Barely Across the Canal
 
-A tiny drawing language whose pen is a canal vaulter. The pole is stamped at each tick of its swing,
-so a safe jump leaves a few thin spokes, and one that almost stalls opens into a dense fan. The
-route is printed as wax-print cloth, in SVG.
+This is a tiny drawing language for making bold wax-print cloth. Its pen is a canal vaulter, who
+follows a route that you write, and leaves a mark only while on the pole. The pole is stamped at each
+tick of its swing, so a safe jump leaves a few thin spokes, and one that almost stalls opens into a
+dense fan.
+
+## Your first cloth
+Build the program in this folder, and give it a route:
 
     stet build -o canal
-    ./canal examples/whisker.vault -o whisker.svg
-    ./canal examples/whisker.vault --legs 99 -o mud.svg
-    echo 'repeat 9 [ run 10 plant climb 60 ]' | ./canal --jumps > row.svg
+    echo 'repeat 9 [ run 10 plant climb 60 ]' | ./canal -o row.svg
 
-Open the SVG in a browser. A note on how it went is printed on the cloth's edge, and on standard error:
+The route tells the vaulter to run 10 paces, plant the pole and climb 60 hands up it, nine times
+over. The legs tire each time round, and the program answers with a note on how it went:
 
     Mud! Jump 7 stalled 3.8° short of upright, with 8800 of the 8820 momentum it needed. Climb 59 would have crossed.
 
-`--legs N` sets the strength to start with, and `--jumps` lists every jump, which helps in tuning a
-route. The exit code is 0 for any cloth, even with a fall, 1 for a mistake in the route, 2 for a bad
-option, unreadable input or a file that `--out` won't overwrite, and 3 if the cloth can't be written.
-
-`--out` (or `-o`) replaces an existing file only if it's empty or begins with `<svg`, and leaves any
-other alone. It can also save to a pipe or a device. The shell's `>` and `>>` aren't guarded, so
-`./canal ring.vault > ring.vault` destroys the route.
-
-Beware that thousands of close jumps make a file of hundreds of megabytes. 5,000 whiskers come to about
-260 MB, and printing a cloth takes about three times its size in memory.
+Open row.svg in a browser. You'll see a row of fans that thicken and end in a blot of mud, repeated
+across the cloth in indigo, ochre and hot pink. The note is printed on the cloth's edge too.
 
 ## The words
 The vaulter starts out facing right, with legs of 100. Any Unicode white space separates words, and
-`#` begins a comment. Input with no words, whether empty, blank or only comments, is a mistake on
-line 1, so nothing is printed or saved.
+`#` begins a comment.
 
 | Word | What the vaulter does |
 |-|-|
@@ -88,18 +82,26 @@ A rest never takes the legs above what they started the route with: 100, or the 
 `--legs`. Place, heading and side stay as they are. It has no line in `--jumps`, but later jumps show
 the rested legs. Once the vaulter has fallen or the legs have given out, a rest comes too late.
 
-A repeat with a rest in it still costs 2 each time round.
+A repeat with a rest in it still costs 2 each time round. So put a rest first in a repeat, since the
+legs tire after a rest at its end. `repeat 12 [ run 14 plant climb 83 rest 100 ]` falls at jump 2,
+and `repeat 12 [ rest 2 run 14 plant climb 83 ]` stays dry.
 
 ## Limits
 A trip that's stopped by a limit prints all that was stamped, and the exit code is 0.
-- **5,000 jumps,** however they're written. If the trip reaches another `plant`, it ends there without
-  jumping, and its note ends "Stopped at the limit of 5,000 jumps."
-- **100,000 times round.** A route's repeats may go round again that many times in all. At the next,
-  the trip ends, with "Stopped at the limit of 100,000 times round." But if that would have tired the
-  legs to 0, the note says "Then the legs gave out.", as it does at any other time.
+- A trip may make **5,000 jumps,** however they're written. If it reaches another `plant`, it ends
+  there without jumping, and its note ends "Stopped at the limit of 5,000 jumps."
+- A route's repeats may go round again **100,000 times** in all. At the next, the trip ends, with
+  "Stopped at the limit of 100,000 times round."
+- A repeat that would tire the legs to 0 ends the trip too. The note says "Then the legs gave out.",
+  even if the repeats have also reached their limit.
+
+Thousands of close jumps make a very large file. 5,000 whiskers come to about 260 MB, and printing a
+cloth takes about three times its size in memory.
 
 ## Examples
-| In examples/ | |
+To print one of these, name its file, as in `./canal examples/rosette.vault -o rosette.svg`.
+
+| In examples/ | What it shows |
 |-|-|
 | whisker.vault | One jump that survives with 1 to spare |
 | disaster.vault | A row that thickens for eight jumps, and then hits the mud |
@@ -109,65 +111,47 @@ A trip that's stopped by a limit prints all that was stamped, and the exit code 
 | moths.vault | Two mirrored whiskers |
 | thistledown.vault | What playing it safe gets you |
 
+## The command
+`./canal FILE` reads the route from a file, or from standard input if you name none. It prints the
+cloth as SVG on standard output, and the note on standard error.
+
+| Option | What it does |
+|-|-|
+| `--out SVG` or `-o SVG` | Saves the cloth in a file, or sends it to a pipe or a device. |
+| `--legs N` | Sets the strength to start with, from 0 to 100. |
+| `--jumps` | Lists every jump before the note, which helps in tuning a route. |
+
+`--out` replaces an existing file only if it's empty or begins with `<svg`, and leaves any other
+alone. The shell's `>` and `>>` aren't guarded, so `./canal ring.vault > ring.vault` destroys the route.
+
+The exit code is 0 for any cloth, even with a fall. It's 1 for a mistake in the route, and then no
+cloth is printed or saved. Input with no words, whether empty, blank or only comments, is a mistake
+on line 1. The code is 2 for a bad option, unreadable input or a file that `--out` won't overwrite,
+and 3 if the cloth can't be written.
+
 ## What's proved and what's tested
-Proved, for every jump:
-- Its momentum, what it needs and how far it goes are as given above. It crosses just when it has
-  the momentum that it needs. Its grade, which is its row in the table of prints, is right.
-- A closer crossing never has fewer ticks in its swing than a safer one, nor a safer grade.
-- A higher climb makes a longer jump, with less to spare. No fall is rescued by a higher climb, a
-  shorter run or weaker legs.
-- The pole only swings forward. A crossing's last tick is over 44° past upright. A fall stalls short
-  of upright, and its last tick is within 1.3° of the stall.
-- The climb that's worked out as advice after a fall is the highest that would have crossed.
-
-Proved, for every route that's accepted:
-- Each `repeat` has its `]`, and figures use only earlier ones.
-- Following the route comes to an end, and doesn't crash unless memory runs out.
-- No jump comes after a fall.
-- A trip has 5,000 jumps at most, and one that's stopped at that limit has just that many.
-- Each jump has the climb of some `plant` in the route, or for a dare, no more than that `plant` allows.
+`stet prove` proves these for every jump, and for every route that's accepted:
+- A jump's momentum, what it needs, how far it goes, whether it crosses and its row in the table of
+  prints are as given above.
+- A closer crossing never has fewer ticks in its swing than a safer one. No fall is rescued by a
+  higher climb, a shorter run or weaker legs.
+- Following a route comes to an end, and doesn't crash unless memory runs out. It makes 5,000 jumps
+  at most, and none after a fall.
 - Only a rest makes the legs stronger, and no jump is made on stronger legs than the route started with.
-- The note is about the closest jump, or the first of them in a tie, and so about the fall if there is one.
-- The marks to be printed include every jump's fan, and have mud just when there's a fall. With no
-  jumps, there are no marks.
+- Taken by itself, a dare chooses as "Dares" says, a rest gives back its strength without moving the
+  vaulter, and a figure comes back to where it began with no more strength than it had.
+- The jump that's chosen for the note is the closest, or the first of them in a tie. The climb that's
+  worked out as advice after a fall is the highest that would have crossed.
+- The marks to be printed include every jump's fan, and have mud just when there's a fall.
+- No file is written until it has passed the check against overwriting. A file that changes after
+  that check isn't checked again.
 
-Proved of one dare, rest or figure by itself:
-- A dare chooses as "Dares" says. It never falls if any of its choices would cross, and gets its
-  print whenever one would.
-- A rest gives back its strength, up to the starting legs. It leaves no speed, and exactly the same
-  place, heading and side.
-- Coming back from a figure restores exactly the place, heading and side that it began with. It
-  leaves no speed, and the weaker of the legs that it began and ended with.
-
-It's only tested that a route does each of those three where it's written, from the right start and
-with the right numbers, and does nothing else there.
-
-It's proved that the command writes no file until that file has passed the check against overwriting.
-Which files pass is only tested, and a file that changes after the check isn't checked again.
-
-The compiler also checks that following a route and printing its cloth use no clock or chance.
-
-The proofs don't cover the picture: where a mark is, what it looks like, that it reaches the SVG, or
-that drawing it can't crash. No test opens a cloth in a browser either.
-
-These are only tested:
-- **Reading a route,** including which routes are accepted, the count of uses, and the messages for
-  the others.
-- **The trip,** against a simple model: that no jump is skipped, that repeats tire the legs, each
-  jump's legs, run, place, heading and side, and that a jump ends the same way wherever it's made.
-  The model has dares, rests and nested figures too.
-- **Rests:** that one changes neither the cloth nor `--jumps` if it has no strength to give or speed
-  to lose, and that one can come too late.
-- **The limits:** that a trip ends just where it would pass one, and that its note gives the true reason.
-- **A dared jump's cloth,** which is the same as that of its run and climb by hand.
-- **The fans:** that a safe jump has few ticks and a close one many, a spoke at each tick's angle,
-  turned and flipped with the vaulter, the print on each side of each grade's edge and of a fall's
-  30°, and the size and place of the mud. Each grade has more ornament than any safer one, for every
-  amount that a jump can have to spare.
-- **The finished cloth,** which is read back from its SVG: every shape of every jump, the width of
-  a fall's mud, the note, the repeats and that their spokes don't cross, the colors and
-  their slips, the ripples and the crackle. A long walk before the first jump moves nothing, and no
-  walk makes the SVG's numbers too large for a browser.
-- **The note's words and numbers,** including the angle of a stall, that its advice works, and
-  `(dared …)` or `(missed …)` in `--jumps`.
-- **The command:** its output, its exit codes, and which files it won't overwrite.
+Everything else is only tested, by `stet test --scripts`:
+- Tests check which routes are accepted, what their words mean, and the messages for mistakes.
+- Whole trips are compared with a simple model. That checks that no jump is skipped or misplaced,
+  that repeats tire the legs, and that each dare, rest and figure happens where it's written, with
+  the right numbers. Other tests check that a trip stops just where it would pass a limit.
+- Nothing is proved about how the cloth looks, that the marks reach the SVG, or that drawing can't
+  crash. Tests read the shapes, colors and repeats back from the SVG, but none opens it in a browser.
+- Tests check the words and numbers of the note and of `--jumps`, the exit codes, and which files
+  `--out` won't overwrite.

@@ -1,7 +1,8 @@
-// The routes in examples/ have to keep doing what their comments and the README say.
+// The routes in examples/ and README.md have to keep doing what's said of them.
 import ./helpers { trip_of }
 import ./note
 import ./plane
+import ./reader
 
 const disaster: Str = embed "../examples/disaster.vault"
 const moths: Str = embed "../examples/moths.vault"
@@ -10,9 +11,22 @@ const rosette: Str = embed "../examples/rosette.vault"
 const thistledown: Str = embed "../examples/thistledown.vault"
 const whisker: Str = embed "../examples/whisker.vault"
 const wreath: Str = embed "../examples/wreath.vault"
+const readme: Str = embed "../README.md"
 
 fn spokes(source: Str) -> List<Int> {
   trip_of(source).plantings.map(planting => planting.jump.stamps().size)
+}
+
+test "README.md's first route gives the very note that it shows" {
+  source = reader.between(readme, "echo '", "' | ./canal")
+  expect readme.contains("\n    {note.summary(trip_of(source))}\n")
+}
+
+test "a rest keeps the legs fresh at the start of a repeat, but not at its end" {
+  expect note.summary(trip_of("repeat 12 [ run 14 plant climb 83 rest 100 ]"))
+    .starts_with("Mud! Jump 2 ")
+  expect note.summary(trip_of("repeat 12 [ rest 2 run 14 plant climb 83 ]"))
+    .starts_with("Dry after 12 jumps.")
 }
 
 test "whisker survives by 1, and falls on legs that are any weaker" {
