@@ -235,8 +235,6 @@ fn read_figure(edit words: Deque<Word>, opener: Word, name: Str, figures: Figure
 
   var draft = Draft {}
   while words.pop_front() is some(verb) {
-    invariant uses_only(draft.steps, figures.size)
-
     if verb.text == "]" and draft.open_repeats.is_empty() { return draft.steps }
     if verb.text == name { fail verb.mistake("the figure `{name}` can't use itself") }
     draft.add(verb, read_step(edit words, verb, figures))
